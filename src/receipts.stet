@@ -1,0 +1,24 @@
+// The record of what has been installed in a shared folder.
+import ./contents { Content, Thing }
+
+// How a file came to have a receipt.
+pub type Standing =
+  | placed              // The installer wrote it, though someone may have edited it since.
+  | offered             // It was someone's already, so the bundle's version went beside it.
+  | matched             // It was someone's already, and happened to equal the bundle's version.
+  | beside(path: Text)  // It's the new version of the file at `path`, which was in the way.
+
+// `content` is the version that the bundle last shipped.
+pub data Receipt { bundle: Text, content: Content, standing: Standing }
+
+// Whether what was found is the installer's to replace or remove. Someone who moves a new version
+// over their own file has accepted it, so that counts too.
+pub fn is_unedited(receipt: Receipt?, found: Thing) -> Bool {
+  claim if result {
+    receipt is some(had) and found is :file(content) and content == had.content
+  }
+
+  claim if receipt is some(had) and had.standing is :matched { not result }
+
+  receipt is some(had) and had.standing is not :matched and found == :file(had.content)
+}

@@ -1,0 +1,47 @@
+// The three-way comparison for one file: its old receipt, the new version and what's there now.
+import ./contents { Content, Thing }
+import ./receipts { Receipt, Standing, is_unedited }
+
+pub type Verdict =
+  | write            // Put the new version there.
+  | up_to_date       // The installer's file is the new version already.
+  | matches          // Someone's file equals the new version, and stays theirs.
+  | keep(Standing)   // Someone's file stays, and the bundle has nothing new for it.
+  | offer(Standing)  // Someone's file stays, and the new version goes beside it.
+
+pub fn decide(receipt: Receipt?, found: Thing, new: Content) -> Verdict {
+  // Only an empty place or an unedited file is written, and those always get the new version.
+  claim (result is :write)
+    == (found is :nothing or (is_unedited(receipt, found) and found != :file(new)))
+
+  // Nobody misses a new version: it's written, it's there, it's offered, or it was shipped before.
+  claim result is :write | :offer(_)
+    or found == :file(new)
+    or (receipt is some(had) and had.content == new)
+
+  // Someone's file never comes to pass for the installer's, which the next upgrade could replace.
+  claim if result is not :write and not is_unedited(receipt, found) {
+    not is_unedited(Receipt { bundle: "", content: new, standing: result.standing() }, found)
+  }
+
+  if found is :nothing { return :write }
+  is_new = found == :file(new)
+  if is_unedited(receipt, found) {
+    return if is_new { :up_to_date } else { :write }
+  }
+
+  if is_new { return :matches }
+
+  had = receipt else return :offer(:offered)
+  if had.content == new and had.standing is not :beside(_) { return :keep(had.standing) }
+  :offer(if had.standing is :placed { :placed } else { :offered })
+}
+
+// The standing that goes on the file's new receipt.
+pub fn Verdict.standing(self) -> Standing {
+  match self {
+    :write | :up_to_date => :placed
+    :matches => :matched
+    :keep(standing) | :offer(standing) => standing
+  }
+}
