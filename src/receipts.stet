@@ -11,6 +11,13 @@ pub type Standing =
 // `content` is the version that the bundle last shipped.
 pub data Receipt { bundle: Text, content: Content, standing: Standing }
 
+// Every path is relative to the shared folder, as in bin/tool.
+pub data Ledger {
+  bundles: Map<Text, List<Text>> = Map(),    // each bundle's name, and the folders that it ships
+  files: Map<Text, Receipt> = Map(),         // by path, so that a file can't have two owners
+  created_folders: Map<Text, Text> = Map(),  // by path, with the bundle that it was created for
+}
+
 // Whether what was found is the installer's to replace or remove. Someone who moves a new version
 // over their own file has accepted it, so that counts too.
 pub fn is_unedited(receipt: Receipt?, found: Thing) -> Bool {

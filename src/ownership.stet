@@ -1,0 +1,102 @@
+// Works out which bundle owns each path after a change, from the receipts and the bundles alone.
+import ./contents { Content }
+import ./receipts { Ledger, Receipt }
+
+// Staged software. `folders` has every folder in it, including those above its files.
+pub data Bundle { files: Map<Text, Content> = Map(), folders: List<Text> = [] }
+
+pub data Request {
+  incoming: Map<Text, Bundle> = Map(),  // the bundles to install or upgrade, by name
+  leaving: Set<Text> = Set(),           // the bundles to remove
+}
+
+pub fn Request.replaces(self, bundle: Str) -> Bool { @incoming.has(bundle) or @leaving.has(bundle) }
+
+pub data Shipped { bundle: Text, content: Content }
+
+pub data Assignment {
+  shipped: Map<Text, Shipped>,     // the files of the incoming bundles
+  retained: Map<Text, Receipt>,    // the receipts that the change leaves alone
+  bundles: Map<Text, List<Text>>,  // every bundle after the change, and its folders
+  folder_users: Map<Text, Text>,   // each of those folders, and one bundle that ships it
+}
+
+pub type Conflict =
+  | not_installed(bundle: Text)
+  | shipped_twice(path: Text, first: Text, second: Text)
+  | owned(path: Text, owner: Text, wanted_by: Text)
+  | file_and_folder(path: Text, file_of: Text, folder_of: Text)
+
+// A file passes from one bundle to another when a single request upgrades both, since the old
+// receipts of every bundle in it are given up before the new files are assigned.
+pub fn assign(ledger: Ledger, request: Request) -> Assignment {
+  // No file belongs to two bundles: each that's shipped goes to its own, and to no other.
+  claim if succeeds {
+    every name, bundle in request.incoming {
+      every path, content in bundle.files {
+        result.shipped.get(path) == Shipped { bundle: name, content }
+      }
+    }
+  }
+
+  claim if succeeds {
+    every path, _ in result.shipped { not result.retained.has(path) }
+  }
+
+  // The other bundles keep their files.
+  claim if succeeds {
+    every path, receipt in ledger.files {
+      request.replaces(receipt.bundle) or result.retained.get(path) == receipt
+    }
+  }
+
+  for name in request.leaving {
+    if not ledger.bundles.has(name) { fail Conflict.not_installed(name) }
+  }
+
+  shipped = shipped_files(request.incoming)
+  retained = ledger.files.filter((_, receipt) => not request.replaces(receipt.bundle))
+  for path, file in shipped {
+    if retained.get(path) is some(receipt) {
+      fail Conflict.owned(path, receipt.bundle, file.bundle)
+    }
+  }
+
+  var bundles = ledger.bundles.filter((name, _) => not request.replaces(name))
+  for name, bundle in request.incoming { bundles[name] = bundle.folders }
+
+  folder_users = users_of_folders(bundles)
+  for path, user in folder_users {
+    if shipped.get(path) is some(file) { fail Conflict.file_and_folder(path, file.bundle, user) }
+    if retained.get(path) is some(receipt) { fail Conflict.owned(path, receipt.bundle, user) }
+  }
+
+  Assignment { shipped, retained, bundles, folder_users }
+}
+
+fn shipped_files(incoming: Map<Text, Bundle>) -> Map<Text, Shipped> {
+  claim if succeeds {
+    every name, bundle in incoming {
+      every path, content in bundle.files { result.get(path) == Shipped { bundle: name, content } }
+    }
+  }
+
+  var shipped = Map<Text, Shipped>()
+  for name, bundle in incoming {
+    for path, content in bundle.files {
+      if shipped.get(path) is some(first) { fail Conflict.shipped_twice(path, first.bundle, name) }
+      shipped[path] = Shipped { bundle: name, content }
+    }
+  }
+
+  shipped
+}
+
+fn users_of_folders(bundles: Map<Text, List<Text>>) -> Map<Text, Text> {
+  var users = Map<Text, Text>()
+  for name, folders in bundles {
+    for path in folders { _ = users.get_or_insert(path, name) }
+  }
+
+  users
+}
