@@ -1,0 +1,75 @@
+import ./ownership { Bundle }
+
+fn content(text: Str) -> Content { :regular(text, 0o644) }
+fn file(text: Str) -> Thing { :file(content(text)) }
+
+// A shared folder in memory, on which each plan is carried out.
+type World { ledger: Ledger = Ledger {}, survey: Survey = Survey {} }
+
+fn World.change(edit self, request: Request) -> Plan {
+  planned = plan(@ledger, request, @survey)
+  for step in planned.steps {
+    expect @survey.at(step.path) == step.before
+    @put(step.path, step.after)
+  }
+
+  @ledger = planned.ledger
+  planned
+}
+
+fn World.put(edit self, path: Str, take thing: Thing) {
+  if thing is :nothing { @survey.things.swap_remove(path) } else { @survey.things[path] = thing }
+}
+
+// `files` has each file's path and text.
+fn bundle(files: [(Text, Text)], take folders: List<Text> = []) -> Bundle {
+  Bundle { files: Map.of(files, ((path, text)) => (path, content(text))), folders }
+}
+
+fn World.install(
+  edit self,
+  name: Str,
+  files: [(Text, Text)],
+  take folders: List<Text> = [],
+) -> ignorable Plan {
+  @change(Request { incoming: Map.of_pairs([(name, bundle(files, folders))]) })
+}
+
+fn World.remove(edit self, name: Str) -> ignorable Plan {
+  @change(Request { leaving: Set.of([name]) })
+}
+
+test "an upgrade adds, replaces and removes files, and skips those that are the same" {
+  var world = World {}
+  world.install("a", [("same", "1"), ("changed", "1"), ("dropped", "1")])
+  expect world.install("a", [("same", "1"), ("changed", "2"), ("added", "2")]).steps == [
+    Step { path: "dropped", before: file("1"), after: :nothing },
+    Step { path: "changed", before: file("1"), after: file("2") },
+    Step { path: "added", before: :nothing, after: file("2") },
+  ]
+}
+
+test "a removal leaves edited files, earlier ones and those of other bundles" {
+  var world = World {}
+  world.put("earlier", file("1"))
+  world.install("a", [("plain", "1"), ("edited", "1"), ("earlier", "1"), ("deleted", "1")])
+  world.install("b", [("other", "1")])
+  world.put("edited", file("mine"))
+  world.put("deleted", :nothing)
+
+  planned = world.remove("a")
+  expect planned.steps == [Step { path: "plain", before: file("1"), after: :nothing }]
+  expect planned.kept
+    == [Kept { path: "edited", reason: :edited }, Kept { path: "earlier", reason: :not_placed }]
+  expect world.ledger.files.keys() == ["other"]
+}
+
+test "a file passes to another bundle in place" {
+  var world = World {}
+  world.install("a", [("x", "1")])
+  incoming = Map.of_pairs<Text, Bundle>([("a", bundle([])), ("b", bundle([("x", "2")]))])
+  expect world.change(Request { incoming }).steps
+    == [Step { path: "x", before: file("1"), after: file("2") }]
+  expect world.remove("a").steps.is_empty()
+  expect world.ledger.files["x"].bundle == "b"
+}
