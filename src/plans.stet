@@ -1,5 +1,6 @@
 // Works out the steps of a change from the old receipts, the new bundles and what's there now.
 import ./contents { Content, Thing }
+import ./names
 import ./ownership { Assignment, Request }
 import ./receipts { Ledger, Receipt, is_unedited }
 import ./verdicts
@@ -12,12 +13,21 @@ pub fn Survey.at(self, path: Str) -> Thing { @things.get(path) else :nothing }
 pub data Step { path: Text, before: Thing, after: Thing }
 
 // Why a path stays as it is, when the change would otherwise have replaced or removed it.
-pub type Reason = edited | not_placed
+pub type Reason =
+  | edited
+  | not_placed
+  | folder_not_created
+  | folder_in_use(bundle: Text)
+  | folder_not_empty(names: List<Text>)
+  | folder_replaced
 
 pub data Kept { path: Text, reason: Reason }
 
 // `ledger` describes the shared folder once all the steps have been taken, in order.
 pub data Plan { steps: List<Step> = [], kept: List<Kept> = [], ledger: Ledger }
+
+// A bundle needs a folder at `path`, where there's something that mustn't be removed.
+pub data Blocked { path: Text, bundle: Text }
 
 type Planner {
   ledger: read Ledger,
@@ -26,16 +36,30 @@ type Planner {
   assignment: Assignment,
 }
 
+// What becomes of the folders that bundles no longer ship.
+type Clearance { emptied: Set<Text>, kept: List<Kept> }
+
 // The receipts after a change, and the paths that have to hold a bundle's version by then.
 type Placement { files: Map<Text, Receipt>, due: Map<Text, Content>, kept: List<Kept> }
 
 pub fn plan(ledger: Ledger, request: Request, survey: Survey) -> Plan {
   planner = Planner { ledger, request, survey, assignment: ownership.assign(ledger, request) }
-  placement = planner.place_files()
+  missing = planner.missing_folders()
+  clearance = planner.clear_folders()
+  placement = planner.place_files(clearance)
+
+  // A folder that no bundle ships any more is either removed or left to whoever filled it.
+  var created_folders = ledger.created_folders.filter((path, _) => planner.is_shipped_folder(path))
+  for path, bundle in missing { created_folders[path] = bundle }
+
+  // Removals come first, so that a file can take the place of a folder, or a folder that of a file.
   Plan {
-    steps: planner.file_removals(placement) + planner.file_writes(placement),
-    kept: placement.kept + planner.files_left_behind(placement),
-    ledger: Ledger { bundles: planner.assignment.bundles, files: placement.files },
+    steps: planner.file_removals(placement)
+      + folder_steps(clearance.emptied.keys(), :folder, :nothing).reversed()
+      + folder_steps(missing.keys(), :nothing, :folder)
+      + planner.file_writes(placement, clearance),
+    kept: placement.kept + planner.files_left_behind(placement) + clearance.kept,
+    ledger: Ledger { bundles: planner.assignment.bundles, files: placement.files, created_folders },
   }
 }
 
@@ -47,10 +71,80 @@ fn Planner.released(self, path: Str) -> Receipt? {
 
 fn Planner.is_removable(self, path: Str) -> Bool { is_unedited(@released(path), @survey.at(path)) }
 
-fn Planner.place_files(self) -> Placement {
+fn Planner.is_shipped_folder(self, path: Str) -> Bool { @assignment.folder_users.has(path) }
+
+// What's at `path` once the emptied folders are gone.
+fn Planner.found(self, path: Str, clearance: Clearance) -> Thing {
+  if clearance.emptied.has(path) { :nothing } else { @survey.at(path) }
+}
+
+// Returns the folders to create, each with a bundle that needs it.
+fn Planner.missing_folders(self) -> Map<Text, Text> {
+  var missing = Map<Text, Text>()
+  for name, bundle in @request.incoming {
+    for path in bundle.folders {
+      found = @survey.at(path)
+      if found is :folder or missing.has(path) { continue }
+      if found is not :nothing and not @is_removable(path) { fail Blocked { path, bundle: name } }
+      missing[path] = name
+    }
+  }
+
+  missing
+}
+
+// The folders that some bundle shipped before this change, and doesn't after it.
+fn Planner.dropped_folders(self) -> Set<Text> {
+  var dropped = Set<Text>()
+  for name, folders in @ledger.bundles {
+    if not @request.replaces(name) { continue }
+    still_shipped = Set.of(@assignment.bundles.get(name) else [])
+    dropped.extend(folders.filter(path => not still_shipped.has(path)))
+  }
+
+  dropped
+}
+
+fn Planner.clear_folders(self) -> Clearance {
+  dropped = @dropped_folders()
+  var clearance = Clearance { emptied: Set(), kept: [] }
+  var staying = Map<Text, List<Text>>()  // the names that stay in each folder
+
+  // In this order, all that's in a folder is settled before the folder is.
+  for path in @survey.things.keys().sorted().reversed() {
+    if @is_removable(path) { continue }
+    if dropped.has(path) {
+      reason = @reason_to_keep_folder(path, staying.get(path) else []) else {
+        clearance.emptied.add(path)
+        continue
+      }
+
+      clearance.kept.push(Kept { path, reason })
+    }
+
+    (folder, name) = names.split(path)
+    staying.get_or_insert(folder, []).push(name)
+  }
+
+  clearance
+}
+
+fn Planner.reason_to_keep_folder(self, path: Str, staying: [Text]) -> Reason? {
+  if @survey.at(path) is not :folder { return :folder_replaced }
+  if not @ledger.created_folders.has(path) { return :folder_not_created }
+  if @assignment.folder_users.get(path) is some(bundle) { return :folder_in_use(bundle) }
+  if staying.is_empty() { none } else { :folder_not_empty(staying.sorted()) }
+}
+
+// Returns a step for each folder, with the shallowest first.
+fn folder_steps(paths: [Text], before: Thing, after: Thing) -> List<Step> {
+  paths.sorted_by(names.depth).map(path => Step { path, before, after })
+}
+
+fn Planner.place_files(self, clearance: Clearance) -> Placement {
   var placement = Placement { files: @assignment.retained, due: Map(), kept: [] }
   for path, file in @assignment.shipped {
-    verdict = verdicts.decide(@released(path), @survey.at(path), file.content)
+    verdict = verdicts.decide(@released(path), @found(path, clearance), file.content)
     receipt = Receipt { bundle: file.bundle, content: file.content, standing: verdict.standing() }
     match verdict {
       :write | :up_to_date => placement.due[path] = file.content
@@ -63,10 +157,10 @@ fn Planner.place_files(self) -> Placement {
   placement
 }
 
-fn Planner.file_writes(self, placement: Placement) -> List<Step> {
+fn Planner.file_writes(self, placement: Placement, clearance: Clearance) -> List<Step> {
   var steps = List<Step>()
   for path, content in placement.due {
-    before = @survey.at(path)
+    before = @found(path, clearance)
     if before != :file(content) { steps.push(Step { path, before, after: :file(content) }) }
   }
 

@@ -73,3 +73,54 @@ test "a file passes to another bundle in place" {
   expect world.remove("a").steps.is_empty()
   expect world.ledger.files["x"].bundle == "b"
 }
+
+test "folders are made from the top down, and removed from the bottom up" {
+  var world = World {}
+  expect world.install("a", [("x/y/f", "1")], ["x/y", "x"]).steps.map(step => step.path)
+    == ["x", "x/y", "x/y/f"]
+  expect world.remove("a").steps.map(step => step.path) == ["x/y/f", "x/y", "x"]
+  expect world.ledger == Ledger {}
+}
+
+test "a folder that was there before stays, even if it's empty" {
+  var world = World {}
+  world.put("bin", :folder)
+  world.install("a", [("bin/x", "1")], ["bin"])
+  expect world.remove("a").kept == [Kept { path: "bin", reason: :folder_not_created }]
+  expect world.survey.things.keys() == ["bin"]
+}
+
+test "a shared folder goes with the last bundle that ships it" {
+  var world = World {}
+  world.install("a", [], ["var"])
+  world.install("b", [], ["var"])
+  expect world.remove("a").kept == [Kept { path: "var", reason: :folder_in_use("b") }]
+  world.remove("b")
+  expect world.survey.things.is_empty()
+}
+
+test "someone's file keeps every folder above it" {
+  var world = World {}
+  world.install("a", [("x/y/f", "1")], ["x", "x/y"])
+  world.put("x/y/mine", :other)
+  expect world.remove("a").kept == [
+    Kept { path: "x/y", reason: :folder_not_empty(["mine"]) },
+    Kept { path: "x", reason: :folder_not_empty(["y"]) },
+  ]
+}
+
+test "an upgrade turns a file into a folder, and back" {
+  var world = World {}
+  world.install("a", [("x", "1")])
+  expect world.install("a", [("x/f", "2")], ["x"]).kept.is_empty()
+  expect world.survey.at("x/f") == file("2")
+  expect world.install("a", [("x", "3")]).kept.is_empty()
+  expect world.survey.things == Map.of_pairs([("x", file("3"))])
+}
+
+test "an edited file doesn't make way for a folder" {
+  var world = World {}
+  world.install("a", [("x", "1")])
+  world.put("x", file("mine"))
+  expect world.install("a", [], ["x"]) fails Blocked { path: "x", bundle: "a" }
+}
