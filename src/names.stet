@@ -1,5 +1,7 @@
 // Paths below a shared folder, such as bin/tool. The empty path is that folder itself.
 
+const max_name_bytes = 255  // Linux's limit
+
 // Returns the folder that holds `path`, and its name there.
 pub fn split(path: Str) -> (Str, Str) {
   at = path.find_last('/') else return ("", path)
@@ -10,5 +12,19 @@ pub fn parent(path: Str) -> Str { split(path).0 }
 
 pub fn depth(path: Str) -> Int { path.count("/") }
 
+pub fn join(folder: Str, name: Str) -> Text {
+  if folder == "" { name } else { "{folder}/{name}" }
+}
+
+// The names to try for a file's new version: app.conf.new, then app.conf.new.2, and so on.
+pub fn beside(path: Str, attempt: Int) -> Text {
+  (folder, name) = split(path)
+  suffix = if attempt == 1 { ".new" } else { ".new.{attempt}" }
+  join(folder, "{name.first_bytes(max_name_bytes - suffix.size)}{suffix}")
+}
+
+expect beside("etc/a.conf", 1) == "etc/a.conf.new"
+expect beside("a.conf", 2) == "a.conf.new.2"
+expect beside("é".repeat(127), 1) == "{"é".repeat(125)}.new"
 expect split("a/b/c") == ("a/b", "c")
 expect split("a") == ("", "a")

@@ -21,7 +21,7 @@ pub type Reason =
   | folder_not_empty(names: List<Text>)
   | folder_replaced
 
-pub data Kept { path: Text, reason: Reason }
+pub data Kept { path: Text, reason: Reason, new_version_at: Text? = none }
 
 // `ledger` describes the shared folder once all the steps have been taken, in order.
 pub data Plan { steps: List<Step> = [], kept: List<Kept> = [], ledger: Ledger }
@@ -143,18 +143,49 @@ fn folder_steps(paths: [Text], before: Thing, after: Thing) -> List<Step> {
 
 fn Planner.place_files(self, clearance: Clearance) -> Placement {
   var placement = Placement { files: @assignment.retained, due: Map(), kept: [] }
+  waiting = @files_with_a_version_waiting()
   for path, file in @assignment.shipped {
     verdict = verdicts.decide(@released(path), @found(path, clearance), file.content)
     receipt = Receipt { bundle: file.bundle, content: file.content, standing: verdict.standing() }
-    match verdict {
-      :write | :up_to_date => placement.due[path] = file.content
-      :matches | :keep(_) | :offer(_) => placement.kept.push(kept_file(path, receipt))
+    placement.files[path] = receipt
+    if verdict is :write | :up_to_date {
+      placement.due[path] = file.content
+      continue
     }
 
-    placement.files[path] = receipt
+    var kept = kept_file(path, receipt)
+    if verdict is :offer(_) or (verdict is :keep(_) and waiting.has(path)) {
+      beside = @free_name_beside(path, placement)
+      placement.files[beside] = Receipt { ..receipt, standing: :beside(path) }
+      placement.due[beside] = file.content
+      kept.new_version_at = beside
+    }
+
+    placement.kept.push(kept)
   }
 
   placement
+}
+
+// The files beside which an earlier change put a new version that nobody has touched since.
+fn Planner.files_with_a_version_waiting(self) -> Set<Text> {
+  var waiting = Set<Text>()
+  for path, receipt in @ledger.files {
+    if receipt.standing is :beside(original) and @is_removable(path) { waiting.add(original) }
+  }
+
+  waiting
+}
+
+fn Planner.free_name_beside(self, path: Str, placement: Placement) -> Text {
+  var attempt = 1
+  loop {
+    name = names.beside(path, attempt)
+    is_claimed =
+      placement.files.has(name) or @assignment.shipped.has(name) or @is_shipped_folder(name)
+    if not is_claimed and (@survey.at(name) is :nothing or @is_removable(name)) { return name }
+    attempt += 1
+  }
 }
 
 fn Planner.file_writes(self, placement: Placement, clearance: Clearance) -> List<Step> {

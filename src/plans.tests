@@ -124,3 +124,56 @@ test "an edited file doesn't make way for a folder" {
   world.put("x", file("mine"))
   expect world.install("a", [], ["x"]) fails Blocked { path: "x", bundle: "a" }
 }
+
+// Bundle a's file conf was edited, and then version 2 was installed.
+fn with_a_version_waiting() -> World {
+  var world = World {}
+  world.install("a", [("conf", "1")])
+  world.put("conf", file("mine"))
+  expect world.install("a", [("conf", "2")]).kept
+    == [Kept { path: "conf", reason: :edited, new_version_at: "conf.new" }]
+  expect world.survey.at("conf.new") == file("2")
+  world
+}
+
+test "a waiting version is kept up to date, and goes with its bundle" {
+  var world = with_a_version_waiting()
+  expect world.install("a", [("conf", "2")]).steps.is_empty()
+  expect world.install("a", [("conf", "3")]).steps
+    == [Step { path: "conf.new", before: file("2"), after: file("3") }]
+  world.remove("a")
+  expect world.survey.things == Map.of_pairs([("conf", file("mine"))])
+}
+
+test "a waiting version that was deleted comes back only with something new" {
+  var world = with_a_version_waiting()
+  world.put("conf.new", :nothing)
+  expect world.install("a", [("conf", "2")]).steps.is_empty()
+  world.install("a", [("conf", "3")])
+  expect world.survey.at("conf.new") == file("3")
+}
+
+test "a waiting version that was copied into place is cleared away" {
+  var world = with_a_version_waiting()
+  world.put("conf", file("2"))
+  world.install("a", [("conf", "3")])
+  expect world.survey.things == Map.of_pairs([("conf", file("3"))])
+}
+
+test "a waiting version that was edited is kept too" {
+  var world = with_a_version_waiting()
+  world.put("conf.new", file("half merged"))
+  expect world.install("a", [("conf", "3")]).kept == [
+    Kept { path: "conf", reason: :edited, new_version_at: "conf.new.2" },
+    Kept { path: "conf.new", reason: :edited },
+  ]
+}
+
+test "a new version avoids the names that bundles have" {
+  var world = World {}
+  world.install("b", [("conf.new", "b")])
+  world.put("conf.new", :nothing)
+  world.put("conf", file("mine"))
+  expect world.install("a", [("conf", "1"), ("conf.new.2", "1")], ["conf.new.3"]).kept
+    == [Kept { path: "conf", reason: :not_placed, new_version_at: "conf.new.4" }]
+}
