@@ -42,7 +42,47 @@ type Clearance { emptied: Set<Text>, kept: List<Kept> }
 // The receipts after a change, and the paths that have to hold a bundle's version by then.
 type Placement { files: Map<Text, Receipt>, due: Map<Text, Content>, kept: List<Kept> }
 
+// Whether a change may do away with `thing` at `path`. It's worded apart from the code on purpose.
+spec fn is_expendable(ledger: Ledger, request: Request, path: Str, thing: Thing) -> Bool {
+  match thing {
+    :nothing => true
+    :folder => ledger.created_folders.has(path)
+    :file(content) => ledger.files.get(path) is some(receipt)
+      and receipt.content == content
+      and receipt.standing is not :matched
+      and request.replaces(receipt.bundle)
+    :other => false
+  }
+}
+
 pub fn plan(ledger: Ledger, request: Request, survey: Survey) -> Plan {
+  // No step does away with an edited file, another bundle's file or a folder that it didn't create.
+  claim if succeeds {
+    every step in result.steps { is_expendable(ledger, request, step.path, step.before) }
+  }
+
+  // A folder that's there already is never recorded as created.
+  claim if succeeds {
+    every path, _ in result.ledger.created_folders {
+      ledger.created_folders.has(path) or survey.at(path) is not :folder
+    }
+  }
+
+  // Each file has one receipt. It names the bundle that ships it, whether that's incoming or not.
+  claim if succeeds {
+    every name, bundle in request.incoming {
+      every path, _ in bundle.files {
+        result.ledger.files.get(path) is some(receipt) and receipt.bundle == name
+      }
+    }
+  }
+
+  claim if succeeds {
+    every path, receipt in ledger.files {
+      request.replaces(receipt.bundle) or result.ledger.files.get(path) == receipt
+    }
+  }
+
   planner = Planner { ledger, request, survey, assignment: ownership.assign(ledger, request) }
   missing = planner.missing_folders()
   clearance = planner.clear_folders()
@@ -80,6 +120,10 @@ fn Planner.found(self, path: Str, clearance: Clearance) -> Thing {
 
 // Returns the folders to create, each with a bundle that needs it.
 fn Planner.missing_folders(self) -> Map<Text, Text> {
+  claim if succeeds {
+    every path, _ in result { @survey.at(path) is not :folder }
+  }
+
   var missing = Map<Text, Text>()
   for name, bundle in @request.incoming {
     for path in bundle.folders {
@@ -106,6 +150,8 @@ fn Planner.dropped_folders(self) -> Set<Text> {
 }
 
 fn Planner.clear_folders(self) -> Clearance {
+  claim every path in result.emptied { @ledger.created_folders.has(path) }
+
   dropped = @dropped_folders()
   var clearance = Clearance { emptied: Set(), kept: [] }
   var staying = Map<Text, List<Text>>()  // the names that stay in each folder
@@ -138,10 +184,19 @@ fn Planner.reason_to_keep_folder(self, path: Str, staying: [Text]) -> Reason? {
 
 // Returns a step for each folder, with the shallowest first.
 fn folder_steps(paths: [Text], before: Thing, after: Thing) -> List<Step> {
+  claim every step in result { paths.has(step.path) and step.before == before }
+
   paths.sorted_by(names.depth).map(path => Step { path, before, after })
 }
 
 fn Planner.place_files(self, clearance: Clearance) -> Placement {
+  proved require every path, _ in @assignment.shipped { not @assignment.retained.has(path) }
+  claim every path, _ in result.due { @found(path, clearance) is :nothing or @is_removable(path) }
+  claim every path, receipt in @assignment.retained { result.files.get(path) == receipt }
+  claim every path, file in @assignment.shipped {
+    result.files.get(path) is some(receipt) and receipt.bundle == file.bundle
+  }
+
   var placement = Placement { files: @assignment.retained, due: Map(), kept: [] }
   waiting = @files_with_a_version_waiting()
   for path, file in @assignment.shipped {
@@ -178,6 +233,9 @@ fn Planner.files_with_a_version_waiting(self) -> Set<Text> {
 }
 
 fn Planner.free_name_beside(self, path: Str, placement: Placement) -> Text {
+  claim not placement.files.has(result) and not @assignment.shipped.has(result)
+  claim @survey.at(result) is :nothing or @is_removable(result)
+
   var attempt = 1
   loop {
     name = names.beside(path, attempt)
@@ -189,6 +247,10 @@ fn Planner.free_name_beside(self, path: Str, placement: Placement) -> Text {
 }
 
 fn Planner.file_writes(self, placement: Placement, clearance: Clearance) -> List<Step> {
+  claim every step in result {
+    placement.due.has(step.path) and step.before == @found(step.path, clearance)
+  }
+
   var steps = List<Step>()
   for path, content in placement.due {
     before = @found(path, clearance)
@@ -199,6 +261,10 @@ fn Planner.file_writes(self, placement: Placement, clearance: Clearance) -> List
 }
 
 fn Planner.file_removals(self, placement: Placement) -> List<Step> {
+  claim every step in result {
+    @is_removable(step.path) and step.before == @survey.at(step.path)
+  }
+
   var steps = List<Step>()
   for path, _ in @ledger.files {
     if @is_removable(path) and not placement.due.has(path) {
