@@ -1,5 +1,6 @@
 // Paths below a shared folder, such as bin/tool. The empty path is that folder itself.
 
+pub const state = ".lodge"  // the installer's own folder
 const max_name_bytes = 255  // Linux's limit
 
 // Returns the folder that holds `path`, and its name there.

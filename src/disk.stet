@@ -1,0 +1,89 @@
+// Reads what's in a folder. Nothing here changes it, or follows a symbolic link.
+import codec
+import file_details
+import io
+import sha256 { Sha256 }
+import system
+import ./contents { Content, Mode, Thing }
+import ./names
+import ./ownership { Bundle, Request }
+import ./plans { Survey }
+import ./receipts { Ledger }
+
+// Staged software has something at `path` that can't be installed.
+pub type Unfit = special_file(path: Text) | reserved_name(path: Text)
+
+pub fn look(folder: io.Folder, path: Str) -> Thing {
+  stat = folder.stat(path) catch io.Error { reason: :link, .. } { none }
+  examine(folder, path, (stat else return :nothing).kind)
+}
+
+// A file that this user may not read can't be shown to be unedited, so it counts as someone's.
+fn examine(folder: io.Folder, path: Str, kind: system.FileKind) -> Thing {
+  match kind {
+    :folder => :folder
+    :link => :file(read_link(folder, path))
+    :file => Thing.file(read_regular(folder, path)) catch io.Error { reason: :denied, .. } {
+      :other
+    }
+    else => :other
+  }
+}
+
+fn read_link(folder: io.Folder, path: Str) -> Content {
+  :link(system.decode_file_name(file_details.link_target_in(folder, path)))
+}
+
+fn read_regular(folder: io.Folder, path: Str, mode_mask: Mode = 0o7777) -> Content {
+  file = folder.open(path)
+  var hash = Sha256.new()
+  file.fail_if_changed(() => file.read_with(chunk => hash.add(chunk)))
+  :regular(codec.hex(hash.digest()), file_details.metadata_of(file).mode & mode_mask)
+}
+
+pub fn read_bundle(staged: io.Folder) -> Bundle {
+  if staged.exists(names.state) { fail Unfit.reserved_name(staged.name_of(names.state)) }
+
+  var bundle = Bundle {}
+  for entry in staged.walk(_ => true) {
+    match entry.stat.kind {
+      :folder => bundle.folders.push(entry.name)
+      :link => bundle.files[entry.name] = read_link(staged, entry.name)
+
+      // A set-user-ID bit would lend out the rights of whoever ran the installer.
+      :file => bundle.files[entry.name] = read_regular(staged, entry.name, mode_mask: 0o777)
+      else => fail Unfit.special_file(staged.name_of(entry.name))
+    }
+  }
+
+  bundle
+}
+
+// Lists every folder of the bundles in `request`, old or new, but reads only those bundles' files.
+pub fn survey(shared: io.Folder, ledger: Ledger, request: Request) -> Survey {
+  var folders = Set.of<Text>([""]), files = Set<Text>()
+  for name, shipped in ledger.bundles {
+    if request.replaces(name) { folders.extend(shipped) }
+  }
+
+  for path, receipt in ledger.files {
+    if request.replaces(receipt.bundle) { files.add(path) }
+  }
+
+  for _, bundle in request.incoming {
+    folders.extend(bundle.folders)
+    files.extend(bundle.files.keys())
+  }
+
+  var found = Survey {}
+  for folder in folders.keys().sorted() {
+    if folder != "" and found.at(folder) is not :folder { continue }
+    for entry in shared.list(folder) {
+      path = names.join(folder, entry.name)
+      is_relevant = entry.stat.kind is :folder or files.has(path)
+      found.things[path] = if is_relevant { examine(shared, path, entry.stat.kind) } else { :other }
+    }
+  }
+
+  found
+}
