@@ -1,0 +1,89 @@
+// The only code that changes what's at a path in the shared folder.
+//
+// It never overwrites or deletes. Each step has a private slot, which starts out holding what the
+// step puts in place, and the step makes the slot and the path trade contents. So whatever leaves a
+// path can be checked where no editor can reach it, and can be put back.
+import io
+import ./contents { Thing }
+import ./disk
+import ./plans { Step }
+
+// Someone has changed `path` since the plan was made, or has it open for writing.
+pub data Disturbed { path: Text }
+
+pub fn take_step(shared: io.Folder, step: Step, slot: Str) {
+  claim before trade {
+    last is_intact(_, path, thing) returned true and path == step.path and thing == step.before
+  }
+
+  claim after trade returned _ {
+    fails
+      or (last is_intact(_, path, thing) returned true and path == slot and thing == step.before)
+  }
+
+  if not is_intact(shared, step.path, step.before) { fail Disturbed { path: step.path } }
+  trade(shared, slot, step.after, step.path, step.before)
+
+  // An edit may have come between the first check and the move.
+  if not is_intact(shared, slot, step.before) { fail Disturbed { path: step.path } }
+}
+
+// Reverses the step if it was taken, unless someone has changed its path since. It's safe to
+// repeat.
+pub fn undo_step(shared: io.Folder, step: Step, slot: Str) {
+  if shared.exists(spare_slot(slot)) {
+    _ = move_if_free(shared, spare_slot(slot), if shared.exists(slot) { step.path } else { slot })
+  }
+
+  in_slot = disk.look(shared, slot)
+  if in_slot == step.after or not is_intact(shared, step.path, step.after) { return }
+  if step.after is :nothing {
+    _ = move_if_free(shared, slot, step.path)
+  } else {
+    trade(shared, slot, in_slot, step.path, step.after)
+  }
+}
+
+// Whether `path` holds just `thing`, so that nothing of anyone's would be lost with it.
+pub fn is_intact(shared: io.Folder, path: Str, thing: Thing) -> Bool {
+  // This is asked before the file is read, so that a writer can't finish unseen in between.
+  is_being_written = thing is :file(:regular(_, _)) and is_open_for_writing(shared, path)
+  if is_being_written or disk.look(shared, path) != thing { return false }
+  thing is not :folder or shared.list_names(path).is_empty()
+}
+
+fn is_open_for_writing(shared: io.Folder, path: Str) -> Bool {
+  answer = shared.is_open_for_writing(path) catch io.Error { reason: :link | :not_folder, .. } {
+    false
+  }
+
+  answer == true  // Linux only tells the file's owner and root.
+}
+
+// Returns false if `to` is taken, or the folder that would hold it is gone.
+pub fn move_if_free(shared: io.Folder, from: Str, to: Str) -> Bool {
+  shared.rename_new(from, to) catch io.Error {
+    reason: :exists | :missing | :not_folder | :link,
+    ..,
+  } {
+    return false
+  }
+
+  true
+}
+
+// Holds a file for a moment, on a disk that can't swap two names in one call.
+pub fn spare_slot(slot: Str) -> Text { "{slot}.spare" }
+
+// The caller syncs.
+fn trade(shared: io.Folder, slot: Str, in_slot: Thing, path: Str, at_path: Thing) {
+  if at_path is :nothing {
+    shared.rename_new(slot, path, durable: false)
+  } else if in_slot is :nothing {
+    shared.rename_new(path, slot, durable: false)
+  } else if not shared.swap(slot, path, durable: false) {
+    shared.rename_new(path, spare_slot(slot))
+    shared.rename_new(slot, path)
+    shared.rename_new(spare_slot(slot), slot)
+  }
+}
