@@ -1,4 +1,5 @@
 // The record of what has been installed in a shared folder.
+import json { Json }
 import ./contents { Content, Thing }
 
 // How a file came to have a receipt.
@@ -17,6 +18,8 @@ pub data Ledger {
   files: Map<Text, Receipt> = Map(),         // by path, so that a file can't have two owners
   created_folders: Map<Text, Text> = Map(),  // by path, with the bundle that it was created for
 }
+
+pub Ledger is Json { is_saved = true }
 
 // Whether what was found is the installer's to replace or remove. Someone who moves a new version
 // over their own file has accepted it, so that counts too.

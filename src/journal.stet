@@ -1,0 +1,139 @@
+// Carries out a plan so that a failure, a kill or a power cut leaves all of it done, or none.
+//
+// 1. The work folder gets a slot for each step, the new receipts, and last of all the journal.
+// 2. The steps are taken.
+// 3. The new receipts are renamed into place, which commits the change.
+// 4. `settle` removes the work folder. If the new receipts are still in it, it undoes the steps
+//    first.
+import file_changes
+import io
+import json { Json }
+import system
+import ./moves
+import ./names
+import ./plans { Plan, Step }
+import ./receipts { Ledger }
+import ./staging
+
+const receipts_file = ".lodge/receipts.json"
+const work = ".lodge/work"
+const new_receipts_file = ".lodge/work/receipts.json"
+const journal_file = ".lodge/work/journal.json"
+const rescued = ".lodge/rescued"
+
+data Journal { steps: List<Step> }
+Journal is Json { is_saved = true }
+
+// One of the installer's own files can't be understood.
+pub data Damaged { path: Text, problem: Text }
+
+pub fn load_ledger(shared: io.Folder) -> Ledger {
+  load<Ledger>(shared, receipts_file) else Ledger {}
+}
+
+fn load<T: Json + Owned>(shared: io.Folder, path: Str) -> T? {
+  saved = shared.read(path) catch io.Error { reason: :missing, .. } { return none }
+  json.decode_saved<T>(saved) catch e {
+    fail Damaged { path: shared.name_of(path), problem: "{e}" }
+  }
+}
+
+pub fn is_unsettled(shared: io.Folder) -> Bool { shared.exists(work) }
+
+// The caller holds the lock, and calls `settle` both before this and after it, even if this fails.
+pub fn carry_out(shared: io.Folder, plan: Plan, sources: Map<Text, io.Folder>) {
+  claim before moves.take_step { prepare returned _ }
+
+  prepare(shared, plan, sources)
+  for wave in waves(plan.steps) {
+    for index in wave { moves.take_step(shared, plan.steps[index], slot(index)) }
+    sync_wave(shared, plan.steps, wave)
+  }
+
+  shared.rename(new_receipts_file, receipts_file)
+}
+
+fn prepare(shared: io.Folder, plan: Plan, sources: Map<Text, io.Folder>) {
+  shared.make_folders(work)
+  for index, step in plan.steps {
+    staging.fill_slot(shared, slot(index), step, plan.ledger, sources)
+  }
+
+  text = "{json.pretty(json.encode(plan.ledger))}\n"
+  shared.stage(receipts_file, text, at: new_receipts_file, durable: false)
+  shared.sync_tree(work)
+  shared.save(journal_file, json.encode(Journal { steps: plan.steps }))
+}
+
+fn slot(index: Int) -> Text { "{work}/{index}" }
+
+// Groups the steps' indexes into runs in which no step depends on another. A power cut can keep any
+// of the moves that weren't synced, so each run is synced before the next begins.
+fn waves(steps: [Step]) -> List<List<Int>> {
+  indexes = List.filled_by(steps.size, index => index)
+  indexes.chunks_by(index => wave_key(steps[index])).map(wave => copy wave)
+}
+
+fn wave_key(step: Step) -> (Bool, Int?) {
+  moves_folder = step.before is :folder or step.after is :folder
+  (step.after is :nothing, if moves_folder { names.depth(step.path) } else { none })
+}
+
+fn sync_wave(shared: io.Folder, steps: [Step], wave: [Int]) {
+  var folders = Set.of<Text>([work])
+  for index in wave { folders.add(names.parent(steps[index].path)) }
+  file_changes.sync_reachable(shared, folders.keys())
+}
+
+// Undoes a change that wasn't committed, and clears away what any change has left. It's safe to
+// interrupt and repeat. The caller holds the lock.
+pub fn settle(shared: io.Folder) {
+  if load<Journal>(shared, journal_file) is some(journal) {
+    if shared.exists(new_receipts_file) { undo(shared, journal.steps) }
+
+    // The commit or the undo has to be on the disk before the old files are given up.
+    shared.sync_all([names.state, work])
+    rescue_edits(shared, journal.steps)
+    shared.remove(journal_file)
+  }
+
+  if is_unsettled(shared) { shared.remove_tree(work) }
+  if shared.exists(names.state) and load_ledger(shared) == Ledger {} {
+    shared.remove(receipts_file)
+    _ = shared.remove_folder_if_empty(names.state)
+  }
+}
+
+fn undo(shared: io.Folder, steps: [Step]) {
+  for wave in waves(steps).reversed() {
+    for index in wave { moves.undo_step(shared, steps[index], slot(index)) }
+    sync_wave(shared, steps, wave)
+  }
+
+  shared.remove(new_receipts_file)
+  Log.line("lodge: undid a change that didn't finish")
+}
+
+// A slot can be left with someone's work in it, if that was saved in the instant before a move.
+fn rescue_edits(shared: io.Folder, steps: [Step]) {
+  filled = Set.of(shared.list_names(work).map(name => names.join(work, name)))
+  for index, step in steps {
+    for held in [slot(index), moves.spare_slot(slot(index))] {
+      if not filled.has(held) { continue }
+      if moves.is_intact(shared, held, step.before) or moves.is_intact(shared, held, step.after) {
+        continue
+      }
+
+      if not moves.move_if_free(shared, held, step.path) { set_aside(shared, held, step.path) }
+    }
+  }
+}
+
+fn set_aside(shared: io.Folder, held: Str, path: Str) {
+  shared.make_folders(rescued)
+  var number = 1
+  while shared.exists("{rescued}/{number}") { number += 1 }
+  shared.rename_new(held, "{rescued}/{number}")
+  message = "{path} was edited as it was being moved. That edit is now in {rescued}/{number}"
+  Log.line("lodge: {system.unquoted_line(message)}")
+}

@@ -1,0 +1,70 @@
+import file_details
+import system { FakeDisk }
+import ./disk
+import ./ownership { Request }
+
+with Fs, Disk, FileInfo, FileControl = FakeDisk.new()
+
+fn sources() -> Map<Text, io.Folder> { Map.of_pairs([("a", io.Folder.open_to_read("stage"))]) }
+
+// Stages a bundle whose files all hold `text`, and plans to install it.
+fn plan_version(top: io.Folder, text: Str) -> Plan {
+  stage = io.Folder.open_or_create("stage")
+  stage.make_folders("bin")
+  for path in ["bin/tool", "conf"] { stage.save(path, text) }
+  request = Request { incoming: Map.of_pairs([("a", disk.read_bundle(stage))]) }
+  ledger = load_ledger(top)
+  plans.plan(ledger, request, disk.survey(top, ledger, request))
+}
+
+fn with_version_1() -> io.Folder {
+  top = io.Folder.open_or_create("top")
+  carry_out(top, plan_version(top, "1"), sources())
+  settle(top)
+  top
+}
+
+test "a plan is carried out, and leaves only the receipts behind" {
+  top = with_version_1()
+  planned = plan_version(top, "2")
+  carry_out(top, planned, sources())
+  settle(top)
+  expect top.read_text("bin/tool") == "2" and load_ledger(top) == planned.ledger
+  expect top.list_names(".lodge") == ["receipts.json"]
+}
+
+test "an edit after the plan undoes the steps that were taken" {
+  top = with_version_1()
+  before = load_ledger(top)
+  planned = plan_version(top, "2")
+  top.save("conf", "mine")
+  expect carry_out(top, planned, sources()) fails moves.Disturbed { path: "conf" }
+  expect top.read_text("bin/tool") == "2"
+  settle(top)
+  expect top.read_text("bin/tool") == "1" and top.read_text("conf") == "mine"
+  expect load_ledger(top) == before
+}
+
+test "a staged file that changes after the plan isn't installed" {
+  top = io.Folder.open_or_create("top")
+  planned = plan_version(top, "1")
+  io.save("stage/conf", "half built")
+  expect carry_out(top, planned, sources()) fails staging.BadCopy { source: "stage/conf" }
+  settle(top)
+  expect top.list_names().is_empty()
+}
+
+test "an edit that reaches a file in its slot is rescued" {
+  top = with_version_1()
+  file_details.make_hard_link("top/conf", "other-name")
+  carry_out(top, plan_version(top, "2"), sources())
+  file_details.append("other-name", " and mine", 0o644)
+  settle(top)
+  expect top.read_text(".lodge/rescued/1") == "1 and mine"
+}
+
+test "damaged receipts are an error, and aren't taken for none" {
+  top = with_version_1()
+  top.save(receipts_file, each("", "[]", `{"from_a_later_version":1}`))
+  expect load_ledger(top) fails Damaged { .. }
+}

@@ -1,0 +1,50 @@
+// Fills a step's slot with what the step will put in place.
+import file_details
+import io
+import system
+import unix { FileControl }
+import ./contents { Mode }
+import ./disk
+import ./plans { Step }
+import ./receipts { Ledger }
+
+// The staged file changed after it was first read, or the shared folder's disk can't keep its mode.
+pub data BadCopy { source: Text }
+
+// `sources` has each incoming bundle's folder, and `ledger` is the plan's. The caller syncs.
+pub fn fill_slot(
+  shared: io.Folder,
+  slot: Str,
+  step: Step,
+  ledger: Ledger,
+  sources: Map<Text, io.Folder>,
+) {
+  match step.after {
+    :nothing | :other => {}
+    :folder => shared.make_folders(slot, durable: false)
+    :file(:link(target)) => make_link(shared, slot, target)
+    :file(:regular(_, mode)) => {
+      receipt = ledger.files[step.path]
+      source = sources[receipt.bundle]
+      path = if receipt.standing is :beside(original) { original } else { step.path }
+      copy_file(source.open(path), shared, slot, mode)
+      if disk.look(shared, slot) != step.after { fail BadCopy { source: source.name_of(path) } }
+    }
+  }
+}
+
+// The copy is private until it has its mode, and that doesn't depend on the umask.
+fn copy_file(original: io.File, shared: io.Folder, slot: Str, mode: Mode) {
+  file = shared.create_new(slot, replacing: none, mode: 0o600)
+  original.read_with(chunk => file.add(chunk))
+  file_details.set_metadata(file, mode: mode)
+  file.close()
+}
+
+// The target may be anywhere, as /usr/bin/python3 is. The installer itself never follows a link.
+fn make_link(shared: io.Folder, slot: Str, target: Str) {
+  shared.with_parent(slot, (parent, name) => {
+    made = FileControl.any_link_in(system.raw_name_bytes(target), parent.handle, name)
+    if made is :failed(reason) { fail reason }
+  })
+}
