@@ -13,6 +13,15 @@ import ./receipts { Ledger }
 // Staged software has something at `path` that can't be installed.
 pub type Unfit = special_file(path: Text) | reserved_name(path: Text)
 
+pub Unfit is Shown {
+  fn text(self) -> Text {
+    match self {
+      :special_file(path) => "{path} isn't a file, a folder or a link, so it can't be installed"
+      :reserved_name(path) => "{path} can't be installed, since the receipts are kept at that name"
+    }
+  }
+}
+
 pub fn look(folder: io.Folder, path: Str) -> Thing {
   stat = folder.stat(path) catch io.Error { reason: :link, .. } { none }
   examine(folder, path, (stat else return :nothing).kind)

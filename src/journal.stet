@@ -27,6 +27,10 @@ Journal is Json { is_saved = true }
 // One of the installer's own files can't be understood.
 pub data Damaged { path: Text, problem: Text }
 
+pub Damaged is Shown {
+  fn text(self) -> Text { "{@path} is damaged, or from a later version: {@problem}" }
+}
+
 pub fn load_ledger(shared: io.Folder) -> Ledger {
   load<Ledger>(shared, receipts_file) else Ledger {}
 }

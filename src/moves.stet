@@ -11,6 +11,12 @@ import ./plans { Step }
 // Someone has changed `path` since the plan was made, or has it open for writing.
 pub data Disturbed { path: Text }
 
+pub Disturbed is Shown {
+  fn text(self) -> Text {
+    "{@path} has just changed, or is open for writing. Try again"
+  }
+}
+
 pub fn take_step(shared: io.Folder, step: Step, slot: Str) {
   claim before trade {
     last is_intact(_, path, thing) returned true and path == step.path and thing == step.before

@@ -27,6 +27,18 @@ pub type Conflict =
   | owned(path: Text, owner: Text, wanted_by: Text)
   | file_and_folder(path: Text, file_of: Text, folder_of: Text)
 
+pub Conflict is Shown {
+  fn text(self) -> Text {
+    match self {
+      :not_installed(bundle) => "{bundle} isn't installed"
+      :shipped_twice(path, first, second) => "{first} and {second} both have {path}"
+      :owned(path, owner, wanted_by) => "{wanted_by} can't have {path}, which belongs to {owner}"
+      :file_and_folder(path, file_of, folder_of) =>
+        "{path} is a file in {file_of}, but a folder in {folder_of}"
+    }
+  }
+}
+
 // A file passes from one bundle to another when a single request upgrades both, since the old
 // receipts of every bundle in it are given up before the new files are assigned.
 pub fn assign(ledger: Ledger, request: Request) -> Assignment {

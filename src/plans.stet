@@ -29,6 +29,12 @@ pub data Plan { steps: List<Step> = [], kept: List<Kept> = [], ledger: Ledger }
 // A bundle needs a folder at `path`, where there's something that mustn't be removed.
 pub data Blocked { path: Text, bundle: Text }
 
+pub Blocked is Shown {
+  fn text(self) -> Text {
+    "{@bundle} needs a folder at {@path}, where there's a file or a link that lodge mustn't remove"
+  }
+}
+
 type Planner {
   ledger: read Ledger,
   request: read Request,

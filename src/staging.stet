@@ -11,6 +11,12 @@ import ./receipts { Ledger }
 // The staged file changed after it was first read, or the shared folder's disk can't keep its mode.
 pub data BadCopy { source: Text }
 
+pub BadCopy is Shown {
+  fn text(self) -> Text {
+    "{@source} changed as it was copied, or its mode can't be kept"
+  }
+}
+
 // `sources` has each incoming bundle's folder, and `ledger` is the plan's. The caller syncs.
 pub fn fill_slot(
   shared: io.Folder,

@@ -1,0 +1,50 @@
+// The commands that change a shared folder. Each holds its lock, and returns the report to print.
+import io
+import ./disk
+import ./journal
+import ./ownership { Request }
+import ./plans { Plan }
+import ./reports
+
+pub fn install(folder: Path, sources: Map<Text, io.Folder>) -> Text {
+  var request = Request {}
+  for name, staged in sources { request.incoming[name] = disk.read_bundle(staged) }
+  change(folder, request, sources)
+}
+
+pub fn remove(folder: Path, take names: Set<Text>) -> Text {
+  change(folder, Request { leaving: names }, Map())
+}
+
+pub fn recover(folder: Path) {
+  shared = io.Folder.open_to_edit(folder)
+  _lock = shared.lock()
+  journal.settle(shared)
+}
+
+fn change(folder: Path, request: Request, sources: Map<Text, io.Folder>) -> Text {
+  shared = io.Folder.open_to_edit(folder)
+  _lock = shared.lock()
+  journal.settle(shared)
+
+  ledger = journal.load_ledger(shared)
+  plan = plans.plan(ledger, request, disk.survey(shared, ledger, request))
+  if not plan.steps.is_empty() or plan.ledger != ledger { apply(shared, plan, sources) }
+  reports.describe_change(ledger, request, plan)
+}
+
+fn apply(shared: io.Folder, plan: Plan, sources: Map<Text, io.Folder>) {
+  journal.carry_out(shared, plan, sources) catch e {
+    settle_or_warn(shared)
+    fail e
+  }
+
+  settle_or_warn(shared)
+}
+
+// Whether the change was made is decided by now, and a failure here mustn't hide the answer.
+fn settle_or_warn(shared: io.Folder) {
+  journal.settle(shared) catch e {
+    Log.line("lodge: couldn't clear up, so run `lodge recover`: {e}")
+  }
+}
