@@ -22,9 +22,14 @@ pub Unfit is Shown {
   }
 }
 
+// What's behind a link isn't in the folder, so it's none.
+pub fn stat(folder: io.Folder, path: Str) -> io.Stat? {
+  folder.stat(path) catch io.Error { reason: :link, .. } { none }
+}
+
 pub fn look(folder: io.Folder, path: Str) -> Thing {
-  stat = folder.stat(path) catch io.Error { reason: :link, .. } { none }
-  examine(folder, path, (stat else return :nothing).kind)
+  found = stat(folder, path) else return :nothing
+  examine(folder, path, found.kind)
 }
 
 // A file that this user may not read can't be shown to be unedited, so it counts as someone's.

@@ -1,10 +1,9 @@
 // Carries out a plan so that a failure, a kill or a power cut leaves all of it done, or none.
 //
-// 1. The work folder gets a slot for each step, the new receipts, and last of all the journal.
+// 1. A slot for each step is written, then the new receipts, and last of all the journal.
 // 2. The steps are taken.
 // 3. The new receipts are renamed into place, which commits the change.
-// 4. `settle` removes the work folder. If the new receipts are still in it, it undoes the steps
-//    first.
+// 4. `settle` removes the work folder. If there was no commit, it undoes the steps first.
 import file_changes
 import io
 import json { Json }
@@ -16,8 +15,10 @@ import ./receipts { Ledger }
 import ./staging
 
 const receipts_file = ".lodge/receipts.json"
+
+// This is beside the receipts, since a power cut can leave both names of a move between folders.
+const new_receipts_file = ".lodge/receipts.new"
 const work = ".lodge/work"
-const new_receipts_file = ".lodge/work/receipts.json"
 const journal_file = ".lodge/work/journal.json"
 const rescued = ".lodge/rescued"
 
@@ -65,7 +66,7 @@ fn prepare(shared: io.Folder, plan: Plan, sources: Map<Text, io.Folder>) {
 
   text = "{json.pretty(json.encode(plan.ledger))}\n"
   shared.stage(receipts_file, text, at: new_receipts_file, durable: false)
-  shared.sync_tree(work)
+  shared.sync_tree(names.state)
   shared.save(journal_file, json.encode(Journal { steps: plan.steps }))
 }
 
@@ -101,7 +102,11 @@ pub fn settle(shared: io.Folder) {
     shared.remove(journal_file)
   }
 
-  if is_unsettled(shared) { shared.remove_tree(work) }
+  if is_unsettled(shared) {
+    shared.remove(new_receipts_file)
+    shared.remove_tree(work)
+  }
+
   if shared.exists(names.state) and load_ledger(shared) == Ledger {} {
     shared.remove(receipts_file)
     _ = shared.remove_folder_if_empty(names.state)

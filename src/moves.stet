@@ -1,8 +1,8 @@
 // The only code that changes what's at a path in the shared folder.
 //
-// It never overwrites or deletes. Each step has a private slot, which starts out holding what the
-// step puts in place, and the step makes the slot and the path trade contents. So whatever leaves a
-// path can be checked where no editor can reach it, and can be put back.
+// It never overwrites or deletes a path. Each step has a private slot, which starts out holding
+// what the step puts in place, and the step makes the slot and the path trade contents. So whatever
+// leaves a path can be checked where no editor can reach it, and can be put back.
 import io
 import ./contents { Thing }
 import ./disk
@@ -37,10 +37,7 @@ pub fn take_step(shared: io.Folder, step: Step, slot: Str) {
 // Reverses the step if it was taken, unless someone has changed its path since. It's safe to
 // repeat.
 pub fn undo_step(shared: io.Folder, step: Step, slot: Str) {
-  if shared.exists(spare_slot(slot)) {
-    _ = move_if_free(shared, spare_slot(slot), if shared.exists(slot) { step.path } else { slot })
-  }
-
+  mend_half_trade(shared, slot, step.path)
   in_slot = disk.look(shared, slot)
   if in_slot == step.after or not is_intact(shared, step.path, step.after) { return }
   if step.after is :nothing {
@@ -48,6 +45,25 @@ pub fn undo_step(shared: io.Folder, step: Step, slot: Str) {
   } else {
     trade(shared, slot, in_slot, step.path, step.after)
   }
+}
+
+// Leaves the slot and the path as they'd be either before or after a trade that was cut short.
+fn mend_half_trade(shared: io.Folder, slot: Str, path: Str) {
+  spare = spare_slot(slot)
+
+  // A power cut can leave a moved file with both its names, and on NFS so can a kill.
+  for (name, other) in [(slot, path), (spare[..], path), (spare[..], slot)] {
+    if is_same_file(shared, name, other) { shared.remove(name) }
+  }
+
+  if shared.exists(spare) {
+    _ = move_if_free(shared, spare, if shared.exists(slot) { path } else { slot })
+  }
+}
+
+fn is_same_file(shared: io.Folder, first: Str, second: Str) -> Bool {
+  one = disk.stat(shared, first) else return false
+  disk.stat(shared, second) is some(other) and one.is_same_file(other)
 }
 
 // Whether `path` holds just `thing`, so that nothing of anyone's would be lost with it.

@@ -1,3 +1,4 @@
+import file_details
 import system { FakeDisk }
 
 with Fs, Disk, FileInfo, FileControl = FakeDisk.new()
@@ -31,6 +32,14 @@ test "a swap in three moves is undone from the middle" {
   if each(false, true) { top.rename("slot", "f") }
   undo_step(top, step, "slot")
   expect top.read_text("f") == "old" and top.list_names() == ["f", "slot"]
+}
+
+test "a move that left a file with both its names is undone" {
+  top = io.Folder.open_or_create("top")
+  top.save("slot", "new")
+  file_details.make_hard_link_in(top, "slot", "f")
+  undo_step(top, Step { path: "f", before: :nothing, after: disk.look(top, "slot") }, "slot")
+  expect top.list_names() == ["slot"]
 }
 
 test "a file that was edited since the plan, or is open for writing, isn't moved" {
