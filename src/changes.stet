@@ -6,8 +6,8 @@ import ./ownership { Request }
 import ./plans { Plan }
 import ./reports
 
-pub fn install(folder: Path, sources: Map<Text, io.Folder>) -> Text {
-  var request = Request {}
+pub fn install(folder: Path, sources: Map<Text, io.Folder>, take donors: Set<Text>) -> Text {
+  var request = Request { donors }
   for name, staged in sources { request.incoming[name] = disk.read_bundle(staged) }
   change(folder, request, sources)
 }

@@ -81,7 +81,7 @@ pub fn survey(shared: io.Folder, ledger: Ledger, request: Request) -> Survey {
   }
 
   for path, receipt in ledger.files {
-    if request.replaces(receipt.bundle) { files.add(path) }
+    if request.releases(path, receipt) { files.add(path) }
   }
 
   for _, bundle in request.incoming {

@@ -22,6 +22,7 @@ type Command =
 
 data Install {
   bundles: List<(Name, cli.File)>,  // a bundle's name, and the folder that it's staged in
+  take_from: List<Name>,            // let them take over files that belong to this bundle
 } where bundles.size > 0, "--bundle NAME STAGED is needed"
 
 type Name = Text where is_name(it), "has to be a letter or a digit, and then those or . _ + -"
@@ -30,7 +31,10 @@ type Names = List<Name> where it.size > 0
 type BadSource = named_twice(name: Text) | holds_target(staged: Text)
 
 Command is cli.Cli
-Install is cli.Cli { bundles as "-b --bundle NAME STAGED" }
+
+Install is cli.Cli {
+  bundles as "-b --bundle NAME STAGED", take_from as "--take-from NAME"
+}
 
 BadSource is Shown {
   fn text(self) -> Text {
@@ -64,7 +68,7 @@ fn run(command: Command) -> Text {
   match command {
     :install(folder, options) => {
       sources = open_sources(folder.path(), options.bundles)
-      changes.install(folder.path(), sources)
+      changes.install(folder.path(), sources, Set.of(options.take_from))
     }
     :remove(folder, names) => changes.remove(folder.path(), Set.of(names))
     :recover(folder) => {

@@ -66,6 +66,31 @@ test "a file passes between bundles that are upgraded together" with scenarios {
   })
 }
 
+test "a bundle takes over another's files, along with a waiting version" with scenarios {
+  with_tool(() => {
+    stage("fork", ["bin/tool=3", "etc/conf=3"])
+    _ = lodge("install top -b a v1")
+    write_file("top/etc/conf", "mine")
+    _ = lodge("install top -b a v2")
+    expect run_command("install top -b b fork --take-from typo") == refusal("typo isn't installed")
+    expect lodge("install top -b b fork --take-from a") == [
+      "replaced bin/tool",
+      "replaced etc/conf.new",
+      "passed bin/tool from a to b",
+      "passed etc/conf from a to b",
+      "passed etc/conf.new from a to b",
+      "kept etc/conf: it has been edited, so the new version is etc/conf.new",
+      "b: installed",
+    ]
+
+    expect run_command("install top -b a v2")
+      == refusal("a can't have bin/tool, which belongs to b")
+    expect read_file("top/lib/new") == "2"
+    _ = lodge("remove top a")
+    expect tree() == ["bin", "bin/tool=3", "etc", "etc/conf=mine", "etc/conf.new=3"]
+  })
+}
+
 test "a refusal changes nothing" with scenarios {
   with_tool(() => {
     write_file("top/lib", "mine")

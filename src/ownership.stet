@@ -7,10 +7,24 @@ pub data Bundle { files: Map<Text, Content> = Map(), folders: List<Text> = [] }
 
 pub data Request {
   incoming: Map<Text, Bundle> = Map(),  // the bundles to install or upgrade, by name
-  leaving: Set<Text> = Set(),           // the bundles to remove
+  leaving: Set<Text> = Set(),  // the bundles to remove
+  donors: Set<Text> = Set(),  // the bundles that give up any file that an incoming one has
 }
 
 pub fn Request.replaces(self, bundle: Str) -> Bool { @incoming.has(bundle) or @leaving.has(bundle) }
+
+// Whether the change gives up this receipt. A waiting version goes along with its file.
+pub fn Request.releases(self, path: Str, receipt: Receipt) -> Bool {
+  claim if result { @replaces(receipt.bundle) or @donors.has(receipt.bundle) }
+
+  if @replaces(receipt.bundle) { return true }
+  @donors.has(receipt.bundle)
+    and (@ships_file(path) or (receipt.standing is :beside(original) and @ships_file(original)))
+}
+
+fn Request.ships_file(self, path: Str) -> Bool {
+  @incoming.any((_, bundle) => bundle.files.has(path))
+}
 
 pub data Shipped { bundle: Text, content: Content }
 
@@ -39,8 +53,8 @@ pub Conflict is Shown {
   }
 }
 
-// A file passes from one bundle to another when a single request upgrades both, since the old
-// receipts of every bundle in it are given up before the new files are assigned.
+// A file passes from one bundle to another when its owner is a donor, or drops it in the same
+// request, since the old receipts are given up before the new files are assigned.
 pub fn assign(ledger: Ledger, request: Request) -> Assignment {
   // No file belongs to two bundles: each that's shipped goes to its own, and to no other.
   claim if succeeds {
@@ -58,16 +72,16 @@ pub fn assign(ledger: Ledger, request: Request) -> Assignment {
   // The other bundles keep their files.
   claim if succeeds {
     every path, receipt in ledger.files {
-      request.replaces(receipt.bundle) or result.retained.get(path) == receipt
+      request.releases(path, receipt) or result.retained.get(path) == receipt
     }
   }
 
-  for name in request.leaving {
+  for name in request.leaving.union(request.donors) {
     if not ledger.bundles.has(name) { fail Conflict.not_installed(name) }
   }
 
   shipped = shipped_files(request.incoming)
-  retained = ledger.files.filter((_, receipt) => not request.replaces(receipt.bundle))
+  retained = ledger.files.filter((path, receipt) => not request.releases(path, receipt))
   for path, file in shipped {
     if retained.get(path) is some(receipt) {
       fail Conflict.owned(path, receipt.bundle, file.bundle)

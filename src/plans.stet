@@ -48,6 +48,10 @@ type Clearance { emptied: Set<Text>, kept: List<Kept> }
 // The receipts after a change, and the paths that have to hold a bundle's version by then.
 type Placement { files: Map<Text, Receipt>, due: Map<Text, Content>, kept: List<Kept> }
 
+spec fn is_named(request: Request, bundle: Str) -> Bool {
+  request.incoming.has(bundle) or request.leaving.has(bundle) or request.donors.has(bundle)
+}
+
 // Whether a change may do away with `thing` at `path`. It's worded apart from the code on purpose.
 spec fn is_expendable(ledger: Ledger, request: Request, path: Str, thing: Thing) -> Bool {
   match thing {
@@ -56,7 +60,7 @@ spec fn is_expendable(ledger: Ledger, request: Request, path: Str, thing: Thing)
     :file(content) => ledger.files.get(path) is some(receipt)
       and receipt.content == content
       and receipt.standing is not :matched
-      and request.replaces(receipt.bundle)
+      and is_named(request, receipt.bundle)
     :other => false
   }
 }
@@ -85,7 +89,7 @@ pub fn plan(ledger: Ledger, request: Request, survey: Survey) -> Plan {
 
   claim if succeeds {
     every path, receipt in ledger.files {
-      request.replaces(receipt.bundle) or result.ledger.files.get(path) == receipt
+      is_named(request, receipt.bundle) or result.ledger.files.get(path) == receipt
     }
   }
 
@@ -112,7 +116,7 @@ pub fn plan(ledger: Ledger, request: Request, survey: Survey) -> Plan {
 // Returns the receipt for `path`, if this change gives it up.
 fn Planner.released(self, path: Str) -> Receipt? {
   receipt = try @ledger.files.get(path)
-  if @request.replaces(receipt.bundle) { receipt } else { none }
+  if @request.releases(path, receipt) { receipt } else { none }
 }
 
 fn Planner.is_removable(self, path: Str) -> Bool { is_unedited(@released(path), @survey.at(path)) }
