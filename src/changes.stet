@@ -1,4 +1,4 @@
-// The commands that change a shared folder. Each holds its lock, and returns the report to print.
+// The commands that change a shared folder. Each holds its lock.
 import io
 import ./disk
 import ./journal
@@ -6,23 +6,14 @@ import ./ownership { Request }
 import ./plans { Plan }
 import ./reports
 
-pub fn install(folder: Path, sources: Map<Text, io.Folder>, take donors: Set<Text>) -> Text {
-  var request = Request { donors }
-  for name, staged in sources { request.incoming[name] = disk.read_bundle(staged) }
-  change(folder, request, sources)
-}
-
-pub fn remove(folder: Path, take names: Set<Text>) -> Text {
-  change(folder, Request { leaving: names }, Map())
-}
-
 pub fn recover(folder: Path) {
   shared = io.Folder.open_to_edit(folder)
   _lock = shared.lock()
   journal.settle(shared)
 }
 
-fn change(folder: Path, request: Request, sources: Map<Text, io.Folder>) -> Text {
+// `sources` has each incoming bundle's folder. Returns the report to print.
+pub fn change(folder: Path, request: Request, sources: Map<Text, io.Folder>) -> Text {
   shared = io.Folder.open_to_edit(folder)
   _lock = shared.lock()
   journal.settle(shared)

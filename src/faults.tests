@@ -102,6 +102,7 @@ test "two commands at once act as if one ran after the other" with scenarios {
     ("remove top a", "install top -b b other"),
     ("install top -b b other", "install top -b c other"),
     ("install top -b a v2", "recover top"),
+    ("install top -b a v2", "show top a"),
   )
 
   scenarios.run(main.main, autostart: false, () => {

@@ -6,9 +6,10 @@ import ./changes
 import ./disk
 import ./journal
 import ./moves
-import ./ownership
+import ./ownership { Request }
 import ./plans
 import ./staging
+import ./views
 
 const refused: u8 = 1
 const failed: u8 = 3
@@ -16,14 +17,21 @@ const report_lost: u8 = 4
 
 // Installs staged software into a shared folder, and keeps receipts to upgrade and remove it by.
 type Command =
-  | install(folder: cli.File, Install)      // install or upgrade bundles, all or none
-  | remove(folder: cli.File, names: Names)  // remove bundles, and explain what stays
-  | recover(folder: cli.File)               // undo a change that was interrupted
+  | install(folder: cli.File, Install)              // install or upgrade bundles, all or none
+  | remove(folder: cli.File, names: Names, Remove)  // remove bundles, and explain what stays
+  | list(folder: cli.File)                          // list the installed bundles
+  | show(folder: cli.File, name: Name)              // compare a bundle's receipt with what's there
+  | recover(folder: cli.File)                       // undo a change that was interrupted
 
 data Install {
   bundles: List<(Name, cli.File)>,  // a bundle's name, and the folder that it's staged in
   take_from: List<Name>,            // let them take over files that belong to this bundle
+  dry_run: Bool,                    // say what would happen, and change nothing
 } where bundles.size > 0, "--bundle NAME STAGED is needed"
+
+data Remove {
+  dry_run: Bool,  // say what would happen, and change nothing
+}
 
 type Name = Text where is_name(it), "has to be a letter or a digit, and then those or . _ + -"
 type Names = List<Name> where it.size > 0
@@ -68,14 +76,30 @@ fn run(command: Command) -> Text {
   match command {
     :install(folder, options) => {
       sources = open_sources(folder.path(), options.bundles)
-      changes.install(folder.path(), sources, Set.of(options.take_from))
+      var request = Request { donors: Set.of(options.take_from) }
+      for name, staged in sources { request.incoming[name] = disk.read_bundle(staged) }
+      change_or_preview(folder.path(), request, sources, options.dry_run)
     }
-    :remove(folder, names) => changes.remove(folder.path(), Set.of(names))
+    :remove(folder, names, options) =>
+      change_or_preview(folder.path(), Request { leaving: Set.of(names) }, Map(), options.dry_run)
+    :list(folder) => views.list(folder.path())
+    :show(folder, name) => views.show(folder.path(), name)
     :recover(folder) => {
       changes.recover(folder.path())
       ""
     }
   }
+}
+
+fn change_or_preview(
+  folder: Path,
+  request: Request,
+  sources: Map<Text, io.Folder>,
+  is_dry_run: Bool,
+) -> Text {
+  claim if is_dry_run { io.Folder.open_to_edit never called }
+
+  if is_dry_run { views.preview(folder, request) } else { changes.change(folder, request, sources) }
 }
 
 fn main() -> u8 {
@@ -87,6 +111,7 @@ fn main() -> u8 {
       ownership.Conflict(conflict) => (refused, "{conflict}")
       plans.Blocked(blocked) => (refused, "{blocked}")
       moves.Disturbed(disturbed) => (refused, "{disturbed}")
+      views.Unsettled(unsettled) => (refused, "{unsettled}")
       staging.BadCopy(bad_copy) => (failed, "{bad_copy}")
       journal.Damaged(damaged) => (failed, "{damaged}")
       io.Error(error) => (failed, error.unquoted())

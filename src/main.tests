@@ -1,5 +1,7 @@
 // These tests run the real main on a simulated machine.
-import server/scenarios { CommandResult, read_file, run_command, start_command, write_file }
+import server/scenarios {
+  CommandResult, read_file, remove_file, run_command, start_command, write_file,
+}
 import ./machine { lodge, make_folder, stage, tree }
 
 fn with_tool(scene: fn()) {
@@ -88,6 +90,51 @@ test "a bundle takes over another's files, along with a waiting version" with sc
     expect read_file("top/lib/new") == "2"
     _ = lodge("remove top a")
     expect tree() == ["bin", "bin/tool=3", "etc", "etc/conf=mine", "etc/conf.new=3"]
+  })
+}
+
+test "list and show say what's installed, and how it stands" with scenarios {
+  with_tool(() => {
+    expect lodge("list top").is_empty()
+    stage("top", ["lib/new=mine"])
+    stage("b", ["bin/b=1"])
+    _ = lodge("install top -b b b -b a v2")
+    write_file("top/etc/conf", "mine")
+    remove_file("top/bin/b")
+
+    expect lodge("list top") == ["a: 3 files", "b: 1 file"]
+    expect lodge("show top b") == ["bin/: created for b", "bin/b: missing"]
+    expect lodge("show top a") == [
+      "bin/: created for b",
+      "bin/tool: as installed",
+      "etc/: created for a",
+      "etc/conf: edited",
+      "lib/: not created by lodge",
+      "lib/new.new: the new version of lib/new",
+      "lib/new: not put there by lodge",
+    ]
+    expect run_command("show top c") == refusal("c isn't installed")
+  })
+}
+
+test "a dry run prints the real run's report, and changes nothing" with scenarios {
+  with_tool(() => {
+    for command in ["install top -b a v1", "install top -b a v2", "remove top a"] {
+      before = (tree(), read_file("top/.lodge/receipts.json"))
+      preview = lodge("{command} --dry-run")
+      expect (tree(), read_file("top/.lodge/receipts.json")) == before
+      expect preview == lodge(command) + ["This was a dry run, so nothing has changed."]
+    }
+  })
+}
+
+test "commands that only read wait for a recovery" with scenarios {
+  with_tool(() => {
+    make_folder("top/.lodge/work")
+    expect run_command(each("list top", "show top a", "install top -b a v1 --dry-run"))
+      == refusal("a change was interrupted, so run `lodge recover` first")
+    _ = lodge("recover top")
+    expect lodge("list top").is_empty()
   })
 }
 

@@ -1,8 +1,9 @@
-// The words for what a change did, and why it left things alone.
+// The words for what's installed, what a change did, and why it left things alone.
 import printf
+import ./contents { Thing }
 import ./ownership { Request }
-import ./plans { Kept, Plan, Step }
-import ./receipts { Ledger }
+import ./plans { Kept, Plan, Step, Survey }
+import ./receipts { Ledger, Receipt, is_unedited }
 
 const max_names_shown = 5
 
@@ -50,6 +51,51 @@ fn some_names(names: [Text]) -> Text {
     shown
   } else {
     "{shown} and {names.size - max_names_shown} more"
+  }
+}
+
+pub fn describe_bundles(ledger: Ledger) -> Text {
+  var counts = Map.of(ledger.bundles.keys().sorted(), name => (name, 0))
+  for _, receipt in ledger.files {
+    if receipt.standing is not :beside(_) { counts.increment(receipt.bundle) }
+  }
+
+  printable(counts.map((name, count) => "{name}: {count.with_noun("file", "files")}"))
+}
+
+pub fn describe_bundle(ledger: Ledger, name: Str, survey: Survey) -> Text {
+  var lines = List<Text>()
+  for path in ledger.bundles[name] {
+    origin = if survey.at(path) is not :folder {
+      "missing"
+    } else if ledger.created_folders.get(path) is some(creator) {
+      "created for {creator}"
+    } else {
+      "not created by lodge"
+    }
+
+    lines.push("{path}/: {origin}")
+  }
+
+  for path, receipt in ledger.files {
+    if receipt.bundle == name {
+      lines.push("{path}: {describe_file(receipt, survey.at(path))}")
+    }
+  }
+
+  printable(lines.sorted())
+}
+
+fn describe_file(receipt: Receipt, found: Thing) -> Text {
+  if found is :nothing { return "missing" }
+  if is_unedited(receipt, found) {
+    :beside(original) = receipt.standing else return "as installed"
+    return "the new version of {original}"
+  }
+
+  match receipt.standing {
+    :placed | :beside(_) => "edited"
+    :offered | :matched => "not put there by lodge"
   }
 }
 

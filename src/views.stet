@@ -1,0 +1,42 @@
+// The commands that only read a shared folder. Each returns the report to print.
+import io
+import ./disk
+import ./journal
+import ./ownership { Conflict, Request }
+import ./plans
+import ./receipts { Ledger }
+import ./reports
+
+// The receipts may not describe the files, and a command that only reads can't mend that.
+pub data Unsettled {}
+
+pub Unsettled is Shown {
+  fn text(self) -> Text { "a change was interrupted, so run `lodge recover` first" }
+}
+
+pub fn list(folder: Path) -> Text {
+  with_ledger(folder, (_, ledger) => reports.describe_bundles(ledger))
+}
+
+pub fn show(folder: Path, name: Str) -> Text {
+  with_ledger(folder, (shared, ledger) => {
+    if not ledger.bundles.has(name) { fail Conflict.not_installed(name) }
+    survey = disk.survey(shared, ledger, Request { leaving: Set.of([name]) })
+    reports.describe_bundle(ledger, name, survey)
+  })
+}
+
+pub fn preview(folder: Path, request: Request) -> Text {
+  with_ledger(folder, (shared, ledger) => {
+    plan = plans.plan(ledger, request, disk.survey(shared, ledger, request))
+    "{reports.describe_change(ledger, request, plan)}This was a dry run, so nothing has changed.\n"
+  })
+}
+
+// The folder is only open to read, so `view` can't change it.
+fn with_ledger<E>(folder: Path, view: fn(io.Folder, Ledger) -> Text fails E) -> Text {
+  shared = io.Folder.open_to_read(folder)
+  _lock = shared.lock(shared: true)
+  if journal.is_unsettled(shared) { fail Unsettled {} }
+  view(shared, journal.load_ledger(shared))
+}
