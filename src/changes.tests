@@ -1,7 +1,9 @@
 // Random histories of changes and edits, judged by the files alone and never by the receipts.
+import sockets
 import system { FakeDisk }
 
 with Fs, Disk, FileInfo, FileControl = FakeDisk.new()
+with Signals = sockets.FakeSignals.new()
 
 type Name = a | b
 type Version = one | two

@@ -1,7 +1,7 @@
 // Runs main through crashes, failing disks, other runs and people who edit at the wrong moment.
 import sim
 import server/scenarios {
-  check_concurrent, main_host, power_loss, read_file, run_command, write_file,
+  check_concurrent, main_host, power_loss, read_file, run_command, start_command, write_file,
 }
 import ./machine { lodge, make_folder, stage, tree }
 import ./main
@@ -92,6 +92,18 @@ test "a file that's saved at any moment of a change stays where it was saved" wi
 
     if operation == max_file_operations { expect saved is none }  // So none was left out.
     if saved is not none { expect read_file("top/earlier/conf") == "mine" }
+  })
+}
+
+test "Ctrl-C at any moment leaves a whole version, even before a recovery" with scenarios {
+  delay = each(0..150) * 4ms
+  with_bundles(:upgrade, () => {
+    before = tree()
+    process = start_command(Change.upgrade.arguments)
+    scenarios.wait(delay)
+    if process.exit_code() is none { process.signal(:int) }
+    expect process.wait_for_exit(1m) is not none
+    expect tree() == before or tree() == tree_after(:upgrade)
   })
 }
 

@@ -7,6 +7,7 @@
 import file_changes
 import io
 import json { Json }
+import sockets
 import system
 import ./moves
 import ./names
@@ -50,12 +51,16 @@ pub fn carry_out(shared: io.Folder, plan: Plan, sources: Map<Text, io.Folder>) {
   claim before moves.take_step { prepare returned _ }
 
   prepare(shared, plan, sources)
-  for wave in waves(plan.steps) {
-    for index in wave { moves.take_step(shared, plan.steps[index], slot(index)) }
-    sync_wave(shared, plan.steps, wave)
-  }
 
-  shared.rename(new_receipts_file, receipts_file)
+  // Stopping now would leave people with half an upgrade until the next run, and the end is near.
+  sockets.ignore_signals([:int, :term, :hup], () => {
+    for wave in waves(plan.steps) {
+      for index in wave { moves.take_step(shared, plan.steps[index], slot(index)) }
+      sync_wave(shared, plan.steps, wave)
+    }
+
+    shared.rename(new_receipts_file, receipts_file)
+  })
 }
 
 fn prepare(shared: io.Folder, plan: Plan, sources: Map<Text, io.Folder>) {

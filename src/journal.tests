@@ -1,9 +1,11 @@
 import file_details
+import sockets
 import system { FakeDisk }
 import ./disk
 import ./ownership { Request }
 
 with Fs, Disk, FileInfo, FileControl = FakeDisk.new()
+with Signals = sockets.FakeSignals.new()
 
 fn sources() -> Map<Text, io.Folder> { Map.of_pairs([("a", io.Folder.open_to_read("stage"))]) }
 
