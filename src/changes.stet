@@ -20,7 +20,7 @@ pub fn change(folder: Path, request: Request, sources: Map<Text, io.Folder>) -> 
 
   ledger = journal.load_ledger(shared)
   plan = plans.plan(ledger, request, disk.survey(shared, ledger, request))
-  if not plan.steps.is_empty() or plan.ledger != ledger { apply(shared, plan, sources) }
+  if not plan.is_idle(ledger) { apply(shared, plan, sources) }
   reports.describe_change(ledger, request, plan)
 }
 

@@ -1,6 +1,7 @@
 // These tests run the real main on a simulated machine.
+import file_details
 import server/scenarios {
-  CommandResult, read_file, remove_file, run_command, start_command, write_file,
+  CommandResult, main_host, read_file, remove_file, run_command, start_command, write_file,
 }
 import ./machine { lodge, make_folder, stage, tree }
 
@@ -135,6 +136,33 @@ test "commands that only read wait for a recovery" with scenarios {
       == refusal("a change was interrupted, so run `lodge recover` first")
     _ = lodge("recover top")
     expect lodge("list top").is_empty()
+  })
+}
+
+test "installing the same version again only restores what's missing" with scenarios {
+  with_tool(() => {
+    _ = lodge("install top -b a v1")
+    expect lodge("install top -b a v1") == ["a: up to date"]
+    remove_file("top/bin/tool")
+    expect lodge("install top -b a v1") == ["added bin/tool", "a: upgraded"]
+  })
+}
+
+test "a step that isn't permitted is named, undone, and no obstacle to later changes"
+    with scenarios {
+  with_tool(() => {
+    _ = lodge("install top -b a v1")
+    before = tree()
+    main_host().run_function(() => file_details.chmod("top/etc", 0o555))
+    expect run_command("install top -b a v2") == CommandResult {
+      exit_code: 3,
+      stderr: "lodge: undid a change that didn't finish\nlodge: top/etc/conf: access is denied\n",
+    }
+
+    expect tree() == before
+
+    stage("b", ["bin/b=1"])
+    expect lodge("install top -b b b") == ["added bin/b", "b: installed"]
   })
 }
 

@@ -28,7 +28,9 @@ pub fn take_step(shared: io.Folder, step: Step, slot: Str) {
   }
 
   if not is_intact(shared, step.path, step.before) { fail Disturbed { path: step.path } }
-  trade(shared, slot, step.after, step.path, step.before)
+  trade(shared, slot, step.after, step.path, step.before) catch e {
+    fail shared.error(step.path, e.reason)  // A slot's name would mean nothing to the user.
+  }
 
   // An edit may have come between the first check and the move.
   if not is_intact(shared, slot, step.before) { fail Disturbed { path: step.path } }

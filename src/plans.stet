@@ -26,6 +26,8 @@ pub data Kept { path: Text, reason: Reason, new_version_at: Text? = none }
 // `ledger` describes the shared folder once all the steps have been taken, in order.
 pub data Plan { steps: List<Step> = [], kept: List<Kept> = [], ledger: Ledger }
 
+pub fn Plan.is_idle(self, before: Ledger) -> Bool { @steps.is_empty() and @ledger == before }
+
 // A bundle needs a folder at `path`, where there's something that mustn't be removed.
 pub data Blocked { path: Text, bundle: Text }
 
