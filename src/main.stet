@@ -11,6 +11,12 @@ import ./plans
 import ./staging
 import ./views
 
+// These calls only delete in the installer's own folder. All else is moved there first, and
+// checked.
+claim before io.Folder.remove(_, path, _) { path.starts_with(".lodge/") }
+claim before io.Folder.remove_tree(_, path, _) { path == ".lodge/work" }
+claim before io.Folder.remove_folder_if_empty(_, path, _) { path == ".lodge" }
+
 const refused: u8 = 1
 const failed: u8 = 3
 const report_lost: u8 = 4

@@ -67,6 +67,12 @@ spec fn is_expendable(ledger: Ledger, request: Request, path: Str, thing: Thing)
   }
 }
 
+// Whether `path` holds `content` already, or some step puts it there.
+spec fn delivers(steps: [Step], survey: Survey, path: Str, content: Content) -> Bool {
+  survey.at(path) == :file(content)
+    or any step in steps { step.path == path and step.after == :file(content) }
+}
+
 pub fn plan(ledger: Ledger, request: Request, survey: Survey) -> Plan {
   // No step does away with an edited file, another bundle's file or a folder that it didn't create.
   claim if succeeds {
@@ -92,6 +98,19 @@ pub fn plan(ledger: Ledger, request: Request, survey: Survey) -> Plan {
   claim if succeeds {
     every path, receipt in ledger.files {
       is_named(request, receipt.bundle) or result.ledger.files.get(path) == receipt
+    }
+  }
+
+  // A version that the receipts haven't seen is delivered, either at its path or beside it.
+  claim if succeeds {
+    every _, bundle in request.incoming {
+      every path, content in bundle.files {
+        (ledger.files.get(path) is some(had) and had.content == content)
+          or delivers(result.steps, survey, path, content)
+          or any beside, receipt in result.ledger.files {
+            receipt.standing == :beside(path) and delivers(result.steps, survey, beside, content)
+          }
+      }
     }
   }
 
@@ -209,6 +228,15 @@ fn Planner.place_files(self, clearance: Clearance) -> Placement {
     result.files.get(path) is some(receipt) and receipt.bundle == file.bundle
   }
 
+  claim every path, file in @assignment.shipped {
+    (@ledger.files.get(path) is some(had) and had.content == file.content)
+      or @survey.at(path) == :file(file.content)
+      or result.due.get(path) == file.content
+      or any beside, receipt in result.files {
+        receipt.standing == :beside(path) and result.due.get(beside) == file.content
+      }
+  }
+
   var placement = Placement { files: @assignment.retained, due: Map(), kept: [] }
   waiting = @files_with_a_version_waiting()
   for path, file in @assignment.shipped {
@@ -262,6 +290,8 @@ fn Planner.file_writes(self, placement: Placement, clearance: Clearance) -> List
   claim every step in result {
     placement.due.has(step.path) and step.before == @found(step.path, clearance)
   }
+
+  claim every path, content in placement.due { delivers(result, @survey, path, content) }
 
   var steps = List<Step>()
   for path, content in placement.due {
