@@ -1,0 +1,36 @@
+#!/bin/sh
+# Installs 10,000 files with the built program, kills an upgrade halfway, and races four runs.
+set -eu
+
+for version in 1 2; do
+  for folder in $(seq 100); do
+    mkdir -p "v$version/lib/$folder"
+    for file in $(seq 100); do echo "$version $file" > "v$version/lib/$folder/$file"; done
+  done
+done
+
+mkdir top
+"$PROGRAM" install top -b big v1 > /dev/null
+test "$("$PROGRAM" list top)" = "big: 10,000 files"
+
+# The first file is replaced long before the last.
+"$PROGRAM" install top -b big v2 > /dev/null &
+upgrade=$!
+until cmp -s v2/lib/1/1 top/lib/1/1 || ! kill -0 "$upgrade"; do sleep 0.01; done
+kill -KILL "$upgrade" || true
+wait "$upgrade" || true
+"$PROGRAM" recover top 2> err
+if grep -q undid err; then version=v1; else version=v2; fi
+diff -r -x .lodge "$version" top
+
+# Four bundles want one file at once, and just one gets it.
+mkdir -p small/bin
+echo tool > small/bin/tool
+for name in a b c d; do "$PROGRAM" install top -b "$name" small > "$name.out" 2>&1 & done
+wait
+test "$(cat ./?.out | grep -c ': installed$')" = 1
+test "$(cat ./?.out | grep -c 'which belongs to')" = 3
+
+winner=$(sed -n 's/: installed$//p' ./?.out)
+"$PROGRAM" remove top big "$winner" > /dev/null
+test -z "$(ls -A top)"
