@@ -48,7 +48,9 @@ pub fn is_unsettled(shared: io.Folder) -> Bool { shared.exists(work) }
 
 // The caller holds the lock, and calls `settle` both before this and after it, even if this fails.
 pub fn carry_out(shared: io.Folder, plan: Plan, sources: Map<Text, io.Folder>) {
-  claim before moves.take_step { prepare returned _ }
+  claim before moves.take_step {
+    any io.Folder.save(_, path, _, _, _) returned _ { path == journal_file }
+  }
 
   prepare(shared, plan, sources)
 
