@@ -13,3 +13,20 @@
 5. Changing one bundle doesn't disturb another, unless I ask to take over its files.
 6. Removing a bundle takes away all that's its own, and tells me why anything stayed.
 7. A change that fails or is interrupted is finished or undone, so the receipts stay true.
+
+## Other rules
+- A new version goes to NAME.new, or to NAME.new.2 and so on if that's taken. It belongs to the bundle, so it's upgraded and removed with it, unless it's edited too.
+- An edit that happens to equal the next version still counts as someone's file.
+- A bundle's file that someone deleted comes back at the next install.
+- A file that stays after its bundle drops it is forgotten, and is its editor's from then on. So is a folder that stays because of what's in it.
+- A folder that lodge created goes when the last bundle that ships it does. Folders are known by path, so an empty one that someone puts in the place of a created one goes too.
+- A change is refused if a bundle needs a folder where someone has a file or a link. No link in the shared folder is followed, even to a folder.
+- A change is undone, and exits with 1, if a file that it would replace or remove is open for writing or is edited meanwhile.
+- If an edit reaches a file in the instant that it's moved, and its path is taken, the edited file is kept in .lodge/rescued/ with a warning.
+- Files keep their staged permissions, without set-user-ID, set-group-ID or sticky bits. Owners, times, attributes and hard links aren't copied. Links keep their exact targets.
+- New folders get the umask's permissions. What's new inherits its group and default ACL from the top of the shared folder, and not from the folder that it lands in.
+- A bundle can't have a pipe, a socket or a device, or .lodge at its top. It may be empty.
+- `--take-from` only passes files. It doesn't turn the donor's file into a folder, and the donor doesn't get a file back when its new owner is removed.
+- Ctrl-C, SIGTERM and a hangup are ignored while files are being moved into place.
+- `list`, `show` and a dry run are refused until an interrupted change has been recovered.
+- If the disk fails just as the receipts are saved, the exit code is 3 though the change may have been made. It's whole either way, and `show` tells which.
