@@ -22,14 +22,24 @@ pub Unfit is Shown {
   }
 }
 
+// Someone has changed `path` since lodge looked at it, or has it open for writing.
+pub data Disturbed { path: Text }
+
+pub Disturbed is Shown {
+  fn text(self) -> Text {
+    "{@path} has just changed, or is open for writing. Try again"
+  }
+}
+
 // What's behind a link isn't in the folder, so it's none.
 pub fn stat(folder: io.Folder, path: Str) -> io.Stat? {
   folder.stat(path) catch io.Error { reason: :link, .. } { none }
 }
 
+// A file that changes as it's read is `other`, so it's never taken for what a plan expects.
 pub fn look(folder: io.Folder, path: Str) -> Thing {
   found = stat(folder, path) else return :nothing
-  examine(folder, path, found.kind)
+  examine(folder, path, found.kind) catch io.Error { reason: :changed | :missing, .. } { :other }
 }
 
 // A file that this user may not read can't be shown to be unedited, so it counts as someone's.
@@ -95,9 +105,20 @@ pub fn survey(shared: io.Folder, ledger: Ledger, request: Request) -> Survey {
     for entry in shared.list(folder) {
       path = names.join(folder, entry.name)
       is_relevant = entry.stat.kind is :folder or files.has(path)
-      found.things[path] = if is_relevant { examine(shared, path, entry.stat.kind) } else { :other }
+      found.things[path] = if is_relevant {
+        survey_path(shared, path, entry.stat.kind)
+      } else {
+        :other
+      }
     }
   }
 
   found
+}
+
+// Taking a file that was only touched for an edited one would keep it from later upgrades.
+fn survey_path(shared: io.Folder, path: Str, kind: system.FileKind) -> Thing {
+  examine(shared, path, kind) catch io.Error { reason: :changed | :missing, .. } {
+    fail Disturbed { path }
+  }
 }

@@ -1,16 +1,32 @@
 // Runs main through crashes, failing disks, other runs and people who edit at the wrong moment.
+import io
 import sim
 import server/scenarios {
-  check_concurrent, main_host, power_loss, read_file, run_command, start_command, write_file,
+  CommandResult, check_concurrent, main_host, power_loss, read_file, run_command, start_command,
+  write_file,
 }
 import ./machine { lodge, make_folder, stage, tree }
 import ./main
+import ./names
 
 // Between them, these take every kind of step. `x` turns into a folder, and `y` into a file.
 table Change | arguments: Str        | starts_installed: Bool {
   install    | "install top -b a v1" | false
   upgrade    | "install top -b a v2" | true
   remove     | "remove top a"        | true
+}
+
+table DiskKind | supports_swaps: Bool | supports_new_renames: Bool {
+  ordinary     | true                 | true
+  no_swaps     | false                | true
+  like_nfs     | false                | false
+}
+
+fn use_disk(kind: DiskKind) {
+  main_host().edit_disk(disk => {
+    disk.supports_swaps = kind.supports_swaps
+    disk.supports_new_renames = kind.supports_new_renames
+  })
 }
 
 fn with_bundles(change: Change, scene: fn()) {
@@ -34,9 +50,9 @@ fn tree_after(change: Change) -> List<Text> {
 
 fn has_state_folder() -> Bool { main_host().edit_disk(disk => disk.is_folder("top/.lodge")) }
 
-fn check_faults(change: Change, supports_swaps: Bool) {
+fn check_faults(change: Change, kind: DiskKind) {
   with_bundles(change, () => {
-    main_host().edit_disk(disk => { disk.supports_swaps = supports_swaps })
+    use_disk(kind)
     before = tree()
     exit_code = simulate(() => {
       outcome = run_command(change.arguments)
@@ -60,10 +76,20 @@ fn check_faults(change: Change, supports_swaps: Bool) {
   })
 }
 
-test "whatever fails, an install is all or nothing" with scenarios { check_faults(:install, true) }
-test "whatever fails, an upgrade is all or nothing" with scenarios { check_faults(:upgrade, true) }
-test "whatever fails, a removal is all or nothing" with scenarios { check_faults(:remove, true) }
-test "the same goes for a disk that can't swap" with scenarios { check_faults(:upgrade, false) }
+test "whatever fails, an install is all or nothing" with scenarios {
+  check_faults(:install, :ordinary)
+}
+
+test "whatever fails, an upgrade is all or nothing" with scenarios {
+  check_faults(:upgrade, :ordinary)
+}
+
+test "whatever fails, a removal is all or nothing" with scenarios {
+  check_faults(:remove, :ordinary)
+}
+
+test "the same goes for a disk that can't swap" with scenarios { check_faults(:upgrade, :no_swaps) }
+test "the same goes for a disk like NFS" with scenarios { check_faults(:upgrade, :like_nfs) }
 
 test "a file that's edited after a crash survives the recovery" with scenarios {
   change = each(Change.install, :upgrade, :remove)
@@ -93,6 +119,78 @@ test "a file that's saved at any moment of a change stays where it was saved" wi
     if operation == max_file_operations { expect saved is none }  // So none was left out.
     if saved is not none { expect read_file("top/earlier/conf") == "mine" }
   })
+}
+
+// Every path that a step moves, and a new file in each folder that one does. The deepest are first.
+const touched: List<Text> = [
+  "y/z/mine", "y/z/f", "x/mine", "x/f", "y/z", "y", "x", "tool", "earlier/conf",
+]
+
+type Touch = write_in_place | save_by_rename | delete
+
+// Returns the paths that now hold someone's work. It skips those that a folder rules out.
+fn touch_everything(touch: Touch) -> List<Text> {
+  main_host().run_function(() => {
+    top = io.Folder.open_to_edit("top")
+    var saved = List<Text>()
+    for path in touched {
+      if top.stat(names.parent(path))?.kind != :folder or top.stat(path)?.kind == :folder {
+        continue
+      }
+
+      match touch {
+        :write_in_place => top.open_to_write(path).write_at(0, "mine {path}")
+        :save_by_rename => top.save(path, "mine {path}")
+        :delete => top.remove(path)
+      }
+
+      if touch is not :delete { saved.push(path) }
+    }
+
+    saved
+  })
+}
+
+// Runs the command afresh for each of its file operations, with a touch just before that one.
+fn touch_at_each_moment(
+  change: Change,
+  touch: Touch,
+  set_up: fn() -> Text,
+  check: fn(CommandResult, [Text]),
+) {
+  var operation = 1, is_past_the_end = false
+  while not is_past_the_end {
+    with_bundles(change, () => {
+      arguments = set_up()
+      (outcome, saved) = sim.pause_at_file_operation(
+        operation,
+        1m,
+        () => run_command(arguments),
+        _ => touch_everything(touch),
+      )
+
+      if saved is some(paths) { check(outcome, paths) } else { is_past_the_end = true }
+    })
+
+    operation += 1
+  }
+}
+
+test "no move overwrites a file that's saved at any moment, on any disk" with scenarios {
+  set_time_limit(120s)
+  (change, kind) = (each(Change.all), each(DiskKind.all))
+  touch_at_each_moment(
+    change,
+    each(Touch.all),
+    () => {
+      use_disk(kind)
+      change.arguments
+    },
+    (outcome, saved) => {
+      for path in saved { expect read_file("top/{path}") == "mine {path}" }
+      expect outcome.exit_code is 0 | 1
+    },
+  )
 }
 
 test "Ctrl-C at any moment leaves a whole version, even before a recovery" with scenarios {

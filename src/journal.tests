@@ -40,7 +40,7 @@ test "an edit after the plan undoes the steps that were taken" {
   before = load_ledger(top)
   planned = plan_version(top, "2")
   top.save("conf", "mine")
-  expect carry_out(top, planned, sources()) fails moves.Disturbed { path: "conf" }
+  expect carry_out(top, planned, sources()) fails disk.Disturbed { path: "conf" }
   expect top.read_text("bin/tool") == "2"
   settle(top)
   expect top.read_text("bin/tool") == "1" and top.read_text("conf") == "mine"

@@ -5,7 +5,6 @@ import system
 import ./changes
 import ./disk
 import ./journal
-import ./moves
 import ./ownership { Request }
 import ./plans
 import ./staging
@@ -116,7 +115,7 @@ fn main() -> u8 {
       disk.Unfit(unfit) => (refused, "{unfit}")
       ownership.Conflict(conflict) => (refused, "{conflict}")
       plans.Blocked(blocked) => (refused, "{blocked}")
-      moves.Disturbed(disturbed) => (refused, "{disturbed}")
+      disk.Disturbed(disturbed) => (refused, "{disturbed}")
       views.Unsettled(unsettled) => (refused, "{unsettled}")
       staging.BadCopy(bad_copy) => (failed, "{bad_copy}")
       journal.Damaged(damaged) => (failed, "{damaged}")

@@ -5,17 +5,8 @@
 // leaves a path can be checked where no editor can reach it, and can be put back.
 import io
 import ./contents { Thing }
-import ./disk
+import ./disk { Disturbed }
 import ./plans { Step }
-
-// Someone has changed `path` since the plan was made, or has it open for writing.
-pub data Disturbed { path: Text }
-
-pub Disturbed is Shown {
-  fn text(self) -> Text {
-    "{@path} has just changed, or is open for writing. Try again"
-  }
-}
 
 pub fn take_step(shared: io.Folder, step: Step, slot: Str) {
   claim before trade {
@@ -29,6 +20,7 @@ pub fn take_step(shared: io.Folder, step: Step, slot: Str) {
 
   if not is_intact(shared, step.path, step.before) { fail Disturbed { path: step.path } }
   trade(shared, slot, step.after, step.path, step.before) catch e {
+    if e.reason is :exists | :missing { fail Disturbed { path: step.path } }
     fail shared.error(step.path, e.reason)  // A slot's name would mean nothing to the user.
   }
 
