@@ -1,4 +1,5 @@
 // Runs main through crashes, failing disks, other runs and people who edit at the wrong moment.
+import file_details
 import io
 import sim
 import server/scenarios {
@@ -189,6 +190,41 @@ test "no move overwrites a file that's saved at any moment, on any disk" with sc
     (outcome, saved) => {
       for path in saved { expect read_file("top/{path}") == "mine {path}" }
       expect outcome.exit_code is 0 | 1
+    },
+  )
+}
+
+// The edits that were set aside because they came in the instant of a move.
+fn rescued_texts() -> List<Text> {
+  main_host().edit_disk(disk => {
+    rescued = disk.files.filter((path, _) => path.starts_with("top/.lodge/rescued/"))
+    rescued.map((_, bytes) => bytes.utf8_lossy())
+  })
+}
+
+test "an undo loses no file that's saved at any moment of it" with scenarios {
+  set_time_limit(120s)
+  kind = each(DiskKind.all)
+
+  // The last step isn't permitted, so all the others are taken and then undone.
+  touch_at_each_moment(
+    :upgrade,
+    each(Touch.write_in_place, :save_by_rename),
+    () => {
+      use_disk(kind)
+      stage("last", ["locked/f=1"])
+      make_folder("top/locked")
+      main_host().run_function(() => file_details.chmod("top/locked", 0o555))
+      "{Change.upgrade.arguments} -b b last"
+    },
+    (outcome, saved) => {
+      recovery = run_command("recover top")
+      expect outcome.exit_code is 1 | 3 and recovery.exit_code == 0
+      for path in saved {
+        if read_file("top/{path}") == "mine {path}" { continue }
+        expect rescued_texts().has("mine {path}")
+        expect "{outcome.stderr}{recovery.stderr}".contains("That edit is now in .lodge/rescued/")
+      }
     },
   )
 }

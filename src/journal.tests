@@ -63,6 +63,13 @@ test "an edit that reaches a file in its slot is rescued" {
   file_details.append("other-name", " and mine", 0o644)
   settle(top)
   expect top.read_text(".lodge/rescued/1") == "1 and mine"
+
+  file_details.make_hard_link("top/conf", "third-name")
+  carry_out(top, plan_version(top, "3"), sources())
+  file_details.append("third-name", " and mine", 0o644)
+  settle(top)
+  expect top.read_text(".lodge/rescued/1") == "1 and mine"
+  expect top.read_text(".lodge/rescued/2") == "2 and mine"
 }
 
 test "damaged receipts are an error, and aren't taken for none" {
