@@ -1,10 +1,13 @@
 // The command line. README.md describes the commands and the exit codes.
 import cli
+import file_changes
+import file_details
 import io
 import system
 import ./changes
 import ./disk
 import ./journal
+import ./moves
 import ./ownership { Request }
 import ./plans
 import ./staging
@@ -15,6 +18,50 @@ import ./views
 claim before io.Folder.remove(_, path, _) { path.starts_with(".lodge/") }
 claim before io.Folder.remove_tree(_, path, _) { path == ".lodge/work" }
 claim before io.Folder.remove_folder_if_empty(_, path, _) { path == ".lodge" }
+
+// No move overwrites a path outside that folder, or unlinks one, as `rename_new` does on NFS.
+claim before io.Folder.rename(_, _, to, _, _) { to.starts_with(".lodge/") }
+claim before io.Folder.rename_new(_, from, _, _, _) { from.starts_with(".lodge/") }
+claim before io.Folder.swap(_, from, _, _) { from.starts_with(".lodge/") }
+
+// A path only loses what it holds in a trade, and those two functions check it first.
+claim never uses io.Folder.swap except [moves.trade]
+claim never uses moves.move_aside except [moves.trade]
+claim never uses io.Folder.rename except [moves.move_aside, journal.carry_out]
+claim never uses moves.trade except [moves.take_step, moves.undo_step]
+
+// Files and folders are only ever written in the installer's own folder.
+claim before io.Folder.save(_, path, _, _, _) { path.starts_with(".lodge/") }
+claim before io.Folder.stage(_, _, _, at, _, _, _) { at.starts_with(".lodge/") }
+claim before io.Folder.create_new(_, path, _, _, _) { path.starts_with(".lodge/") }
+claim before io.Folder.make_folders(_, path, _, _) { path.starts_with(".lodge/") }
+claim before staging.make_link(_, path, _) { path.starts_with(".lodge/") }
+
+// There's no other way to change a file.
+claim never uses file_details.set_metadata except [staging.copy_file]
+
+claim never uses files except [
+  files.read,
+  io.Folder.open_to_edit,
+  io.Folder.lock,
+  io.Folder.remove,
+  io.Folder.remove_tree,
+  io.Folder.remove_folder_if_empty,
+  io.Folder.rename,
+  io.Folder.rename_new,
+  io.Folder.swap,
+  io.Folder.save,
+  io.Folder.stage,
+  io.Folder.make_folders,
+  io.Folder.sync_all,
+  io.Folder.sync_tree,
+  file_changes.sync_reachable,
+  io.Folder.create_new,
+  io.File.add,
+  io.File.close,
+  file_details.set_metadata,
+  staging.make_link,
+]
 
 const refused: u8 = 1
 const failed: u8 = 3

@@ -9,8 +9,9 @@ import ./disk { Disturbed }
 import ./plans { Step }
 
 pub fn take_step(shared: io.Folder, step: Step, slot: Str) {
-  claim before trade {
-    last is_intact(_, path, thing) returned true and path == step.path and thing == step.before
+  claim before trade(_, _, _, moved, _) {
+    moved == step.path
+      and (last is_intact(_, path, thing) returned true and path == moved and thing == step.before)
   }
 
   claim after trade returned _ {
@@ -31,6 +32,11 @@ pub fn take_step(shared: io.Folder, step: Step, slot: Str) {
 // Reverses the step if it was taken, unless someone has changed its path since. It's safe to
 // repeat.
 pub fn undo_step(shared: io.Folder, step: Step, slot: Str) {
+  claim before trade(_, _, _, moved, _) {
+    moved == step.path
+      and (last is_intact(_, path, thing) returned true and path == moved and thing == step.after)
+  }
+
   mend_half_trade(shared, slot, step.path)
   in_slot = disk.look(shared, slot)
   if in_slot == step.after or not is_intact(shared, step.path, step.after) { return }
@@ -62,6 +68,10 @@ fn is_same_file(shared: io.Folder, first: Str, second: Str) -> Bool {
 
 // Whether `path` holds just `thing`, so that nothing of anyone's would be lost with it.
 pub fn is_intact(shared: io.Folder, path: Str, thing: Thing) -> Bool {
+  claim if succeeds and result {
+    last disk.look(_, looked_at) returned found and looked_at == path and found == thing
+  }
+
   // This is asked before the file is read, so that a writer can't finish unseen in between.
   is_being_written = thing is :file(:regular(_, _)) and is_open_for_writing(shared, path)
   if is_being_written or disk.look(shared, path) != thing { return false }
@@ -96,10 +106,21 @@ fn trade(shared: io.Folder, slot: Str, in_slot: Thing, path: Str, at_path: Thing
   if at_path is :nothing {
     shared.rename_new(slot, path, durable: false)
   } else if in_slot is :nothing {
-    shared.rename_new(path, slot, durable: false)
+    move_aside(shared, path, slot, durable: false)
   } else if not shared.swap(slot, path, durable: false) {
-    shared.rename_new(path, spare_slot(slot))
+    move_aside(shared, path, spare_slot(slot), durable: true)
     shared.rename_new(slot, path)
     shared.rename_new(spare_slot(slot), slot)
   }
+}
+
+// On NFS, `rename_new` links and then unlinks, which would lose a file that's saved at `path` in
+// between. A plain rename is one step, and nobody else writes to a slot, so a look is enough.
+fn move_aside(shared: io.Folder, path: Str, slot: Str, durable: Bool) {
+  claim before io.Folder.rename(_, _, to, _, _) {
+    last io.Folder.exists(_, looked_at) returned false and looked_at == to
+  }
+
+  if shared.exists(slot) { fail shared.error(slot, :exists) }
+  shared.rename(path, slot, durable: durable)
 }
