@@ -27,6 +27,7 @@
 - New folders get the umask's permissions. What's new inherits its group and default ACL from the top of the shared folder, and not from the folder that it lands in.
 - A bundle can't have a pipe, a socket or a device, or .lodge at its top. It may be empty.
 - `--take-from` only passes files. It doesn't turn the donor's file into a folder, and the donor doesn't get a file back when its new owner is removed.
+- A change is refused if someone has anything at .lodge/work or .lodge/receipts.new. While lodge's own work folder is there, so is the empty file .lodge/work.made-by-lodge, and the numbered files in that folder are lodge's. Anything else that's put there stays.
 - Ctrl-C, SIGTERM and a hangup are ignored while files are being moved into place.
 - `list`, `show` and a dry run are refused until an interrupted change has been recovered.
 - If the disk fails just as the receipts are saved, the exit code is 3 though the change may have been made. It's whole either way, and `show` tells which.

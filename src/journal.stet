@@ -1,14 +1,18 @@
 // Carries out a plan so that a failure, a kill or a power cut leaves all of it done, or none.
 //
-// 1. A slot for each step is written, then the new receipts, and last of all the journal.
+// 1. The work folder is marked and made. A slot for each step is written there, then the new
+//    receipts, and last of all the journal.
 // 2. The steps are taken.
 // 3. The new receipts are renamed into place, which commits the change.
 // 4. `settle` removes the work folder. If there was no commit, it undoes the steps first.
 import file_changes
+import file_trees
 import io
 import json { Json }
 import sockets
 import system
+import ./disk
+import ./marks
 import ./moves
 import ./names
 import ./plans { Plan, Step }
@@ -20,6 +24,7 @@ const receipts_file = ".lodge/receipts.json"
 // This is beside the receipts, since a power cut can leave both names of a move between folders.
 const new_receipts_file = ".lodge/receipts.new"
 const work = ".lodge/work"
+const work_mark = ".lodge/work.made-by-lodge"
 const journal_file = ".lodge/work/journal.json"
 const rescued = ".lodge/rescued"
 
@@ -33,6 +38,15 @@ pub Damaged is Shown {
   fn text(self) -> Text { "{@path} is damaged, or from a later version: {@problem}" }
 }
 
+// Someone has a file or a folder at a name that every change needs.
+pub data InTheWay { path: Text }
+
+pub InTheWay is Shown {
+  fn text(self) -> Text {
+    "lodge needs the name {@path}, so move what's there somewhere else"
+  }
+}
+
 pub fn load_ledger(shared: io.Folder) -> Ledger {
   load<Ledger>(shared, receipts_file) else Ledger {}
 }
@@ -44,7 +58,11 @@ fn load<T: Json + Owned>(shared: io.Folder, path: Str) -> T? {
   }
 }
 
-pub fn is_unsettled(shared: io.Folder) -> Bool { shared.exists(work) }
+pub fn is_unsettled(shared: io.Folder) -> Bool {
+  marks.has(shared, work_mark) or has_journal(shared)
+}
+
+fn has_journal(shared: io.Folder) -> Bool { disk.stat(shared, journal_file) is not none }
 
 // The caller holds the lock, and calls `settle` both before this and after it, even if this fails.
 pub fn carry_out(shared: io.Folder, plan: Plan, sources: Map<Text, io.Folder>) {
@@ -66,6 +84,17 @@ pub fn carry_out(shared: io.Folder, plan: Plan, sources: Map<Text, io.Folder>) {
 }
 
 fn prepare(shared: io.Folder, plan: Plan, sources: Map<Text, io.Folder>) {
+  claim before marks.save(_, _) {
+    io.Folder.exists(path: work) returned false
+      and io.Folder.exists(path: new_receipts_file) returned false
+  }
+
+  for path in [work, new_receipts_file] {
+    if shared.exists(path) { fail InTheWay { path } }
+  }
+
+  shared.make_folders(names.state)
+  marks.save(shared, work_mark)
   shared.make_folders(work)
   for index, step in plan.steps {
     staging.fill_slot(shared, slot(index), step, plan.ledger, sources)
@@ -100,7 +129,8 @@ fn sync_wave(shared: io.Folder, steps: [Step], wave: [Int]) {
 // Undoes a change that wasn't committed, and clears away what any change has left. It's safe to
 // interrupt and repeat. The caller holds the lock.
 pub fn settle(shared: io.Folder) {
-  if load<Journal>(shared, journal_file) is some(journal) {
+  if has_journal(shared) and load<Journal>(shared, journal_file) is some(journal) {
+    marks.save(shared, work_mark)  // The first version of lodge left a journal with no mark.
     if shared.exists(new_receipts_file) { undo(shared, journal.steps) }
 
     // The commit or the undo has to be on the disk before the old files are given up.
@@ -109,15 +139,27 @@ pub fn settle(shared: io.Folder) {
     shared.remove(journal_file)
   }
 
-  if is_unsettled(shared) {
+  if marks.has(shared, work_mark) {
     shared.remove(new_receipts_file)
-    shared.remove_tree(work)
+    if disk.look(shared, work) is :folder { remove_work(shared) }
+    marks.erase(shared, work_mark)
   }
 
   if shared.exists(names.state) and load_ledger(shared) == Ledger {} {
     shared.remove(receipts_file)
     _ = shared.remove_folder_if_empty(names.state)
   }
+}
+
+// If someone has put anything else there, even inside a slot, that stays, and so does the folder.
+fn remove_work(shared: io.Folder) {
+  for name in shared.list_names(work) {
+    is_slot = name.trim_suffix(moves.spare_suffix).parse_digits(10) is not none
+    if not is_slot and not file_trees.is_unfinished(name) { continue }
+    shared.remove("{work}/{name}", durable: false) catch io.Error { reason: :not_empty, .. } {}
+  }
+
+  _ = shared.remove_folder_if_empty(work)
 }
 
 fn undo(shared: io.Folder, steps: [Step]) {

@@ -1,7 +1,6 @@
 import file_details
 import sockets
 import system { FakeDisk }
-import ./disk
 import ./ownership { Request }
 
 with Fs, Disk, FileInfo, FileControl = FakeDisk.new()
@@ -70,6 +69,27 @@ test "an edit that reaches a file in its slot is rescued" {
   settle(top)
   expect top.read_text(".lodge/rescued/1") == "1 and mine"
   expect top.read_text(".lodge/rescued/2") == "2 and mine"
+}
+
+test "what someone puts in the work folder isn't cleared away with it" {
+  top = with_version_1()
+  carry_out(top, plan_version(top, "2"), sources())
+  top.make_folders("{work}/9")
+  for name in ["notes", "9/mine"] { top.save("{work}/{name}", "mine") }
+  settle(top)
+  expect top.walk(work, _ => true).size == 3 and not is_unsettled(top)
+  for name in ["notes", "9/mine"] { expect top.read_text("{work}/{name}") == "mine" }
+}
+
+test "a change that the first version of lodge left unfinished is undone" {
+  top = with_version_1()
+  planned = plan_version(top, "2")
+  top.save("conf", "mine")
+  expect carry_out(top, planned, sources()) fails disk.Disturbed { .. }
+  top.remove(work_mark)
+  expect is_unsettled(top)
+  settle(top)
+  expect top.read_text("bin/tool") == "1" and not top.exists(work)
 }
 
 test "damaged receipts are an error, and aren't taken for none" {

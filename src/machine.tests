@@ -29,10 +29,13 @@ pub fn lodge(arguments: Str) -> List<Text> {
 
 // Everything in the shared folder but the installer's own files, in the form that `stage` takes.
 pub fn tree() -> List<Text> {
+  whole_tree().filter(entry => entry != ".lodge" and not entry.starts_with(".lodge/"))
+}
+
+pub fn whole_tree() -> List<Text> {
   main_host().run_function(() => {
     top = io.Folder.open_to_read("top")
-    entries = top.walk(path => path != ".lodge").filter(entry => entry.name != ".lodge")
-    entries.map(entry => match entry.stat.kind {
+    top.walk(_ => true).map(entry => match entry.stat.kind {
       :folder => copy entry.name
       :link => "{entry.name}->{file_details.link_target_in(top, entry.name).utf8_lossy()}"
       else => "{entry.name}={top.read_text(entry.name)}"

@@ -7,6 +7,7 @@ import system
 import ./changes
 import ./disk
 import ./journal
+import ./marks
 import ./moves
 import ./ownership { Request }
 import ./plans
@@ -16,8 +17,11 @@ import ./views
 // These calls only delete in the installer's own folder. All else is moved there first, and
 // checked.
 claim before io.Folder.remove(_, path, _) { path.starts_with(".lodge/") }
-claim before io.Folder.remove_tree(_, path, _) { path == ".lodge/work" }
-claim before io.Folder.remove_folder_if_empty(_, path, _) { path == ".lodge" }
+
+claim before io.Folder.remove_folder_if_empty(_, path, _) {
+  path == ".lodge"
+    or (path == ".lodge/work" and marks.has(mark: ".lodge/work.made-by-lodge") returned true)
+}
 
 // No move overwrites a path outside that folder, or unlinks one, as `rename_new` does on NFS.
 claim before io.Folder.rename(_, _, to, _, _) { to.starts_with(".lodge/") }
@@ -34,7 +38,7 @@ claim never uses moves.trade except [moves.take_step, moves.undo_step]
 claim before io.Folder.save(_, path, _, _, _) { path.starts_with(".lodge/") }
 claim before io.Folder.stage(_, _, _, at, _, _, _) { at.starts_with(".lodge/") }
 claim before io.Folder.create_new(_, path, _, _, _) { path.starts_with(".lodge/") }
-claim before io.Folder.make_folders(_, path, _, _) { path.starts_with(".lodge/") }
+claim before io.Folder.make_folders(_, path, _, _) { path == ".lodge" or path.starts_with(".lodge/") }
 claim before staging.make_link(_, path, _) { path.starts_with(".lodge/") }
 
 // There's no other way to change a file.
@@ -45,7 +49,6 @@ claim never uses files except [
   io.Folder.open_to_edit,
   io.Folder.lock,
   io.Folder.remove,
-  io.Folder.remove_tree,
   io.Folder.remove_folder_if_empty,
   io.Folder.rename,
   io.Folder.rename_new,
@@ -53,6 +56,7 @@ claim never uses files except [
   io.Folder.save,
   io.Folder.stage,
   io.Folder.make_folders,
+  io.Folder.sync,
   io.Folder.sync_all,
   io.Folder.sync_tree,
   file_changes.sync_reachable,
@@ -164,6 +168,7 @@ fn main() -> u8 {
       plans.Blocked(blocked) => (refused, "{blocked}")
       disk.Disturbed(disturbed) => (refused, "{disturbed}")
       views.Unsettled(unsettled) => (refused, "{unsettled}")
+      journal.InTheWay(in_the_way) => (refused, "{in_the_way}")
       staging.BadCopy(bad_copy) => (failed, "{bad_copy}")
       journal.Damaged(damaged) => (failed, "{damaged}")
       io.Error(error) => (failed, error.unquoted())

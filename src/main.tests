@@ -3,7 +3,7 @@ import file_details
 import server/scenarios {
   CommandResult, main_host, read_file, remove_file, run_command, start_command, write_file,
 }
-import ./machine { lodge, make_folder, stage, tree }
+import ./machine { lodge, make_folder, stage, tree, whole_tree }
 
 fn with_tool(scene: fn()) {
   scenarios.run(main, autostart: false, () => {
@@ -131,11 +131,32 @@ test "a dry run prints the real run's report, and changes nothing" with scenario
 
 test "commands that only read wait for a recovery" with scenarios {
   with_tool(() => {
-    make_folder("top/.lodge/work")
+    stage("top", [".lodge/work", ".lodge/work.made-by-lodge="])
     expect run_command(each("list top", "show top a", "install top -b a v1 --dry-run"))
       == refusal("a change was interrupted, so run `lodge recover` first")
     _ = lodge("recover top")
     expect lodge("list top").is_empty()
+  })
+}
+
+test "what someone has at a name that a change needs is left alone" with scenarios {
+  (entry, needed) = each(
+    (".lodge/work", ".lodge/work"),
+    (".lodge/work=mine", ".lodge/work"),
+    (".lodge/work/notes=mine", ".lodge/work"),
+    (".lodge/work/0=mine", ".lodge/work"),
+    (".lodge/receipts.new=mine", ".lodge/receipts.new"),
+  )
+
+  with_tool(() => {
+    if each(false, true) { _ = lodge("install top -b a v1") }
+    stage("top", [entry])
+    before = whole_tree()
+    _ = lodge("recover top")
+    _ = lodge("list top")
+    expect run_command("install top -b a v2")
+      == refusal("lodge needs the name {needed}, so move what's there somewhere else")
+    expect whole_tree() == before
   })
 }
 

@@ -8,6 +8,8 @@ import ./contents { Thing }
 import ./disk { Disturbed }
 import ./plans { Step }
 
+pub const spare_suffix = ".spare"
+
 pub fn take_step(shared: io.Folder, step: Step, slot: Str) {
   claim before trade(_, _, _, moved, _) {
     moved == step.path
@@ -99,7 +101,7 @@ pub fn move_if_free(shared: io.Folder, from: Str, to: Str) -> Bool {
 }
 
 // Holds a file for a moment, on a disk that can't swap two names in one call.
-pub fn spare_slot(slot: Str) -> Text { "{slot}.spare" }
+pub fn spare_slot(slot: Str) -> Text { "{slot}{spare_suffix}" }
 
 // The caller syncs.
 fn trade(shared: io.Folder, slot: Str, in_slot: Thing, path: Str, at_path: Thing) {
