@@ -25,8 +25,9 @@
 - If an edit reaches a file in the instant that it's moved, and its path is taken, the edited file is kept in .lodge/rescued/ with a warning.
 - Files keep their staged permissions, without set-user-ID, set-group-ID or sticky bits. Owners, times, attributes and hard links aren't copied. Links keep their exact targets.
 - New folders get the umask's permissions. What's new inherits its group and default ACL from the top of the shared folder, and not from the folder that it lands in.
-- A bundle can't have a pipe, a socket or a device, or .lodge at its top. It may be empty.
+- A bundle can't have a pipe, a socket or a device, or .lodge or .lodge.made-by-lodge at its top. It may be empty.
 - `--take-from` only passes files. It doesn't turn the donor's file into a folder, and the donor doesn't get a file back when its new owner is removed.
+- .lodge goes with the last bundle only if lodge made it, and nothing of anyone's is in it. The empty file .lodge/made-by-lodge says that lodge did, and is beside it, as .lodge.made-by-lodge, while the folder is being made or removed. A .lodge from a version of lodge that left no such mark stays.
 - A change is refused if someone has anything at .lodge/work or .lodge/receipts.new. While lodge's own work folder is there, so is the empty file .lodge/work.made-by-lodge, and the numbered files in that folder are lodge's. Anything else that's put there stays.
 - Ctrl-C, SIGTERM and a hangup are ignored while files are being moved into place.
 - `list`, `show` and a dry run are refused until an interrupted change has been recovered.

@@ -17,7 +17,7 @@ pub Unfit is Shown {
   fn text(self) -> Text {
     match self {
       :special_file(path) => "{path} isn't a file, a folder or a link, so it can't be installed"
-      :reserved_name(path) => "{path} can't be installed, since the receipts are kept at that name"
+      :reserved_name(path) => "{path} can't be installed, since lodge uses that name itself"
     }
   }
 }
@@ -66,7 +66,9 @@ fn read_regular(folder: io.Folder, path: Str, mode_mask: Mode = 0o7777) -> Conte
 }
 
 pub fn read_bundle(staged: io.Folder) -> Bundle {
-  if staged.exists(names.state) { fail Unfit.reserved_name(staged.name_of(names.state)) }
+  for name in [names.state, names.state_mark] {
+    if staged.exists(name) { fail Unfit.reserved_name(staged.name_of(name)) }
+  }
 
   var bundle = Bundle {}
   for entry in staged.walk(_ => true) {

@@ -6,7 +6,7 @@ import server/scenarios {
   CommandResult, check_concurrent, main_host, power_loss, read_file, run_command, start_command,
   write_file,
 }
-import ./machine { lodge, make_folder, stage, tree }
+import ./machine { lodge, make_folder, stage, tree, whole_tree }
 import ./main
 import ./names
 
@@ -91,6 +91,20 @@ test "whatever fails, a removal is all or nothing" with scenarios {
 
 test "the same goes for a disk that can't swap" with scenarios { check_faults(:upgrade, :no_swaps) }
 test "the same goes for a disk like NFS" with scenarios { check_faults(:upgrade, :like_nfs) }
+
+test "whatever fails, a .lodge that was there before stays" with scenarios {
+  with_bundles(:install, () => {
+    make_folder("top/.lodge")
+    stage("small", ["tool=1"])
+    simulate(() => {
+      for command in ["install top -b a small", "remove top a"] { _ = run_command(command) }
+    })
+
+    expect run_command("recover top").exit_code == 0
+    if tree() != ["earlier"] { _ = lodge("remove top a") }
+    expect whole_tree() == [".lodge", "earlier"]
+  })
+}
 
 test "a file that's edited after a crash survives the recovery" with scenarios {
   change = each(Change.install, :upgrade, :remove)

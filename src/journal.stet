@@ -18,6 +18,7 @@ import ./names
 import ./plans { Plan, Step }
 import ./receipts { Ledger }
 import ./staging
+import ./state_folder
 
 const receipts_file = ".lodge/receipts.json"
 
@@ -93,7 +94,7 @@ fn prepare(shared: io.Folder, plan: Plan, sources: Map<Text, io.Folder>) {
     if shared.exists(path) { fail InTheWay { path } }
   }
 
-  shared.make_folders(names.state)
+  state_folder.make_if_missing(shared)
   marks.save(shared, work_mark)
   shared.make_folders(work)
   for index, step in plan.steps {
@@ -147,8 +148,9 @@ pub fn settle(shared: io.Folder) {
 
   if shared.exists(names.state) and load_ledger(shared) == Ledger {} {
     shared.remove(receipts_file)
-    _ = shared.remove_folder_if_empty(names.state)
   }
+
+  state_folder.tidy(shared)
 }
 
 // If someone has put anything else there, even inside a slot, that stays, and so does the folder.

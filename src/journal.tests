@@ -25,13 +25,13 @@ fn with_version_1() -> io.Folder {
   top
 }
 
-test "a plan is carried out, and leaves only the receipts behind" {
+test "a plan is carried out, and leaves only the receipts and their folder's mark behind" {
   top = with_version_1()
   planned = plan_version(top, "2")
   carry_out(top, planned, sources())
   settle(top)
   expect top.read_text("bin/tool") == "2" and load_ledger(top) == planned.ledger
-  expect top.list_names(".lodge") == ["receipts.json"]
+  expect top.list_names(".lodge") == ["made-by-lodge", "receipts.json"]
 }
 
 test "an edit after the plan undoes the steps that were taken" {

@@ -14,16 +14,21 @@ import ./plans
 import ./staging
 import ./views
 
-// These calls only delete in the installer's own folder. All else is moved there first, and
-// checked.
-claim before io.Folder.remove(_, path, _) { path.starts_with(".lodge/") }
+// The installer's own files are those in .lodge, and the mark that's beside it for a moment.
+spec fn is_private(path: Str) -> Bool {
+  path.starts_with(".lodge/") or path == ".lodge.made-by-lodge"
+}
 
+// Only those are deleted. All else is moved into .lodge first, and checked.
+claim before io.Folder.remove(_, path, _) { is_private(path) }
+
+// .lodge and .lodge/work are only removed if they're empty, and marked as the installer's.
 claim before io.Folder.remove_folder_if_empty(_, path, _) {
-  path == ".lodge"
+  (path == ".lodge" and marks.has(mark: ".lodge.made-by-lodge") returned true)
     or (path == ".lodge/work" and marks.has(mark: ".lodge/work.made-by-lodge") returned true)
 }
 
-// No move overwrites a path outside that folder, or unlinks one, as `rename_new` does on NFS.
+// No move overwrites a path outside .lodge, or unlinks one, as `rename_new` does on NFS.
 claim before io.Folder.rename(_, _, to, _, _) { to.starts_with(".lodge/") }
 claim before io.Folder.rename_new(_, from, _, _, _) { from.starts_with(".lodge/") }
 claim before io.Folder.swap(_, from, _, _) { from.starts_with(".lodge/") }
@@ -34,11 +39,15 @@ claim never uses moves.move_aside except [moves.trade]
 claim never uses io.Folder.rename except [moves.move_aside, journal.carry_out]
 claim never uses moves.trade except [moves.take_step, moves.undo_step]
 
-// Files and folders are only ever written in the installer's own folder.
+// Only the installer's own files and folders are ever written.
 claim before io.Folder.save(_, path, _, _, _) { path.starts_with(".lodge/") }
 claim before io.Folder.stage(_, _, _, at, _, _, _) { at.starts_with(".lodge/") }
-claim before io.Folder.create_new(_, path, _, _, _) { path.starts_with(".lodge/") }
-claim before io.Folder.make_folders(_, path, _, _) { path == ".lodge" or path.starts_with(".lodge/") }
+claim before io.Folder.create_new(_, path, _, _, _) { is_private(path) }
+
+claim before io.Folder.make_folders(_, path, _, _) {
+  path == ".lodge" or path.starts_with(".lodge/")
+}
+
 claim before staging.make_link(_, path, _) { path.starts_with(".lodge/") }
 
 // There's no other way to change a file.

@@ -139,6 +139,49 @@ test "commands that only read wait for a recovery" with scenarios {
   })
 }
 
+test "a .lodge that was there before stays, with whatever is in it" with scenarios {
+  entry = each(".lodge", ".lodge/notes=mine", ".lodge/rescued", ".lodge/made-by-lodge=mine")
+  with_tool(() => {
+    stage("top", [entry])
+    before = whole_tree()
+    for command in ["recover top", "install top -b a v1", "install top -b a v2", "remove top a"] {
+      _ = lodge(command)
+    }
+
+    expect whole_tree() == before
+  })
+}
+
+test "a .lodge that lodge made goes once it holds nothing of anyone's" with scenarios {
+  with_tool(() => {
+    _ = lodge("install top -b a v1")
+    write_file("top/.lodge/notes", "mine")
+    _ = lodge("remove top a")
+    expect read_file("top/.lodge/notes") == "mine"
+    remove_file("top/.lodge/notes")
+    _ = lodge("recover top")
+    expect whole_tree().is_empty()
+  })
+}
+
+test "someone's file at the name of .lodge, or of its mark, is left alone" with scenarios {
+  entry = each(".lodge=mine", ".lodge.made-by-lodge=mine")
+  with_tool(() => {
+    stage("top", [entry])
+    expect run_command("install top -b a v1").exit_code == 3
+    expect whole_tree() == [entry]
+  })
+}
+
+test "a bundle can't ship those names" with scenarios {
+  name = each(".lodge", ".lodge.made-by-lodge")
+  with_tool(() => {
+    stage("v1", ["{name}="])
+    expect run_command("install top -b a v1")
+      == refusal("v1/{name} can't be installed, since lodge uses that name itself")
+  })
+}
+
 test "what someone has at a name that a change needs is left alone" with scenarios {
   (entry, needed) = each(
     (".lodge/work", ".lodge/work"),

@@ -1,7 +1,8 @@
 // Paths below a shared folder, such as bin/tool. The empty path is that folder itself.
 
-pub const state = ".lodge"  // the installer's own folder
-const max_name_bytes = 255  // Linux's limit
+pub const state = ".lodge"                     // the installer's own folder
+pub const state_mark = ".lodge.made-by-lodge"  // says that the installer made that folder
+const max_name_bytes = 255                     // Linux's limit
 
 // Returns the folder that holds `path`, and its name there.
 pub fn split(path: Str) -> (Str, Str) {
