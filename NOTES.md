@@ -3,6 +3,7 @@
 ## Open questions
 - **Is a new mode an edit?** It's taken as one, so that an upgrade never opens up a settings file that someone made private. A new owner or time isn't.
 - **What if a bundle ships a file that was there before?** It's treated like an edited one: it stays, and the bundle's version goes beside it. Even if the two are identical, it's never replaced or removed later.
+- **What about a file that lodge can't read?** It counts as someone's, and a new version goes beside it. If lodge didn't write it, it might be identical, so it stays someone's until the next version, even if the `.new` file is moved over it. If lodge did write it and it later turns out to equal the new version, that's taken as accepted.
 - **Does an edited file get a copy beside it at every upgrade?** Only if the bundle's version of that file has changed. So a copy that someone merged and deleted doesn't come back until there's something new in it.
 
 ## Rules that must always hold

@@ -76,6 +76,12 @@ pub fn assign(ledger: Ledger, request: Request) -> Assignment {
     }
   }
 
+  claim if succeeds {
+    every path, receipt in result.retained {
+      ledger.files.get(path) == receipt and not request.releases(path, receipt)
+    }
+  }
+
   for name in request.leaving.union(request.donors) {
     if not ledger.bundles.has(name) { fail Conflict.not_installed(name) }
   }

@@ -54,14 +54,28 @@ spec fn is_named(request: Request, bundle: Str) -> Bool {
   request.incoming.has(bundle) or request.leaving.has(bundle) or request.donors.has(bundle)
 }
 
+// Whether the receipts take `thing` at `path` for a bundle's own file, and so not for someone's.
+spec fn is_a_bundles(ledger: Ledger, path: Str, thing: Thing) -> Bool {
+  thing is :file(content)
+    and ledger.files.get(path) is some(receipt)
+    and receipt.content == content
+    and receipt.standing is not :matched
+}
+
+// Whether the new `receipt` takes no contents for a bundle's that the old one didn't.
+spec fn spares_unread(ledger: Ledger, path: Str, receipt: Receipt) -> Bool {
+  receipt.standing is :matched
+    or is_a_bundles(ledger, path, :file(receipt.content))
+    or (ledger.files.get(path) is some(had) and had.standing is :placed)
+}
+
 // Whether a change may do away with `thing` at `path`. It's worded apart from the code on purpose.
 spec fn is_expendable(ledger: Ledger, request: Request, path: Str, thing: Thing) -> Bool {
   match thing {
     :nothing => true
     :folder => ledger.created_folders.has(path)
-    :file(content) => ledger.files.get(path) is some(receipt)
-      and receipt.content == content
-      and receipt.standing is not :matched
+    :file(_) => is_a_bundles(ledger, path, thing)
+      and ledger.files.get(path) is some(receipt)
       and is_named(request, receipt.bundle)
     :other => false
   }
@@ -77,6 +91,28 @@ pub fn plan(ledger: Ledger, request: Request, survey: Survey) -> Plan {
   // No step does away with an edited file, another bundle's file or a folder that it didn't create.
   claim if succeeds {
     every step in result.steps { is_expendable(ledger, request, step.path, step.before) }
+  }
+
+  // Nor is there any step at a path where the survey found one of those.
+  claim if succeeds {
+    every step in result.steps {
+      is_expendable(ledger, request, step.path, survey.at(step.path))
+    }
+  }
+
+  // Someone's file is still someone's by the new receipts, so the next change spares it too.
+  claim if succeeds {
+    every path, _ in result.ledger.files {
+      is_a_bundles(ledger, path, survey.at(path))
+        or not is_a_bundles(result.ledger, path, survey.at(path))
+    }
+  }
+
+  // That goes for a file that couldn't be read as well, whatever it holds, unless lodge wrote it.
+  claim if succeeds {
+    every path, receipt in result.ledger.files {
+      survey.at(path) is not :other or spares_unread(ledger, path, receipt)
+    }
   }
 
   // A folder that's there already is never recorded as created.
@@ -152,7 +188,7 @@ fn Planner.found(self, path: Str, clearance: Clearance) -> Thing {
 // Returns the folders to create, each with a bundle that needs it.
 fn Planner.missing_folders(self) -> Map<Text, Text> {
   claim if succeeds {
-    every path, _ in result { @survey.at(path) is not :folder }
+    every path, _ in result { @survey.at(path) is :nothing or @is_removable(path) }
   }
 
   var missing = Map<Text, Text>()
@@ -181,7 +217,9 @@ fn Planner.dropped_folders(self) -> Set<Text> {
 }
 
 fn Planner.clear_folders(self) -> Clearance {
-  claim every path in result.emptied { @ledger.created_folders.has(path) }
+  claim every path in result.emptied {
+    @ledger.created_folders.has(path) and @survey.at(path) is :folder
+  }
 
   dropped = @dropped_folders()
   var clearance = Clearance { emptied: Set(), kept: [] }
@@ -222,6 +260,16 @@ fn folder_steps(paths: [Text], before: Thing, after: Thing) -> List<Step> {
 
 fn Planner.place_files(self, clearance: Clearance) -> Placement {
   proved require every path, _ in @assignment.shipped { not @assignment.retained.has(path) }
+  proved require every path, receipt in @assignment.retained { @ledger.files.get(path) == receipt }
+  proved require every path in clearance.emptied { @survey.at(path) is :folder }
+  claim every path, receipt in result.files {
+    is_a_bundles(@ledger, path, @survey.at(path)) or not is_unedited(receipt, @survey.at(path))
+  }
+
+  claim every path, receipt in result.files {
+    @survey.at(path) is not :other or spares_unread(@ledger, path, receipt)
+  }
+
   claim every path, _ in result.due { @found(path, clearance) is :nothing or @is_removable(path) }
   claim every path, receipt in @assignment.retained { result.files.get(path) == receipt }
   claim every path, file in @assignment.shipped {

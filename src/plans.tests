@@ -64,6 +64,16 @@ test "a removal leaves edited files, earlier ones and those of other bundles" {
   expect world.ledger.files.keys() == ["other"]
 }
 
+test "an earlier file that one user can't read isn't removed by another who can" {
+  var world = World {}
+  world.put("key", :other)
+  world.install("a", [("key", "1")])
+  expect world.survey.at("key.new") == file("1")
+  world.put("key", file("1"))
+  world.remove("a")
+  expect world.survey.things == Map.of_pairs([("key", file("1"))])
+}
+
 test "a file passes to another bundle in place" {
   var world = World {}
   world.install("a", [("x", "1")])

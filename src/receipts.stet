@@ -6,7 +6,7 @@ import ./contents { Content, Thing }
 pub type Standing =
   | placed              // The installer wrote it, though someone may have edited it since.
   | offered             // It was someone's already, so the bundle's version went beside it.
-  | matched             // It was someone's already, and happened to equal the bundle's version.
+  | matched             // It was someone's already, and equaled the bundle's version, or may have.
   | beside(path: Text)  // It's the new version of the file at `path`, which was in the way.
 
 // `content` is the version that the bundle last shipped.
