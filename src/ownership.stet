@@ -13,9 +13,19 @@ pub data Request {
 
 pub fn Request.replaces(self, bundle: Str) -> Bool { @incoming.has(bundle) or @leaving.has(bundle) }
 
+// Whether the request asks a bundle to give up this file. It's worded apart from the code on
+// purpose.
+pub spec fn is_given_up(request: Request, path: Str, receipt: Receipt) -> Bool {
+  request.incoming.has(receipt.bundle)
+    or request.leaving.has(receipt.bundle)
+    or (request.donors.has(receipt.bundle) and any _, taker in request.incoming {
+      taker.files.has(path) or (receipt.standing is :beside(original) and taker.files.has(original))
+    })
+}
+
 // Whether the change gives up this receipt. A waiting version goes along with its file.
 pub fn Request.releases(self, path: Str, receipt: Receipt) -> Bool {
-  claim if result { @replaces(receipt.bundle) or @donors.has(receipt.bundle) }
+  claim result == is_given_up(self, path, receipt)
 
   if @replaces(receipt.bundle) { return true }
   @donors.has(receipt.bundle)
@@ -82,6 +92,29 @@ pub fn assign(ledger: Ledger, request: Request) -> Assignment {
     }
   }
 
+  claim if succeeds {
+    every name, folders in ledger.bundles {
+      request.replaces(name) or result.bundles.get(name) == folders
+    }
+  }
+
+  claim if succeeds {
+    every name, bundle in request.incoming { result.bundles.get(name) == bundle.folders }
+  }
+
+  // Every folder that's shipped has a user, and isn't any bundle's file.
+  claim if succeeds {
+    every _, folders in result.bundles {
+      every path in folders { result.folder_users.has(path) }
+    }
+  }
+
+  claim if succeeds {
+    every path, _ in result.folder_users {
+      not result.shipped.has(path) and not result.retained.has(path)
+    }
+  }
+
   for name in request.leaving.union(request.donors) {
     if not ledger.bundles.has(name) { fail Conflict.not_installed(name) }
   }
@@ -125,6 +158,10 @@ fn shipped_files(incoming: Map<Text, Bundle>) -> Map<Text, Shipped> {
 }
 
 fn users_of_folders(bundles: Map<Text, List<Text>>) -> Map<Text, Text> {
+  claim every _, folders in bundles {
+    every path in folders { result.has(path) }
+  }
+
   var users = Map<Text, Text>()
   for name, folders in bundles {
     for path in folders { _ = users.get_or_insert(path, name) }

@@ -1,7 +1,7 @@
 // Works out the steps of a change from the old receipts, the new bundles and what's there now.
 import ./contents { Content, Thing }
 import ./names
-import ./ownership { Assignment, Request }
+import ./ownership { Assignment, Request, is_given_up }
 import ./receipts { Ledger, Receipt, is_unedited }
 import ./verdicts
 
@@ -50,10 +50,6 @@ type Clearance { emptied: Set<Text>, kept: List<Kept> }
 // The receipts after a change, and the paths that have to hold a bundle's version by then.
 type Placement { files: Map<Text, Receipt>, due: Map<Text, Content>, kept: List<Kept> }
 
-spec fn is_named(request: Request, bundle: Str) -> Bool {
-  request.incoming.has(bundle) or request.leaving.has(bundle) or request.donors.has(bundle)
-}
-
 // Whether the receipts take `thing` at `path` for a bundle's own file, and so not for someone's.
 spec fn is_a_bundles(ledger: Ledger, path: Str, thing: Thing) -> Bool {
   thing is :file(content)
@@ -76,7 +72,7 @@ spec fn is_expendable(ledger: Ledger, request: Request, path: Str, thing: Thing)
     :folder => ledger.created_folders.has(path)
     :file(_) => is_a_bundles(ledger, path, thing)
       and ledger.files.get(path) is some(receipt)
-      and is_named(request, receipt.bundle)
+      and is_given_up(request, path, receipt)
     :other => false
   }
 }
@@ -131,9 +127,35 @@ pub fn plan(ledger: Ledger, request: Request, survey: Survey) -> Plan {
     }
   }
 
+  // Other bundles keep their receipts, and so does a donor for all that isn't taken from it.
   claim if succeeds {
     every path, receipt in ledger.files {
-      is_named(request, receipt.bundle) or result.ledger.files.get(path) == receipt
+      is_given_up(request, path, receipt) or result.ledger.files.get(path) == receipt
+    }
+  }
+
+  claim if succeeds {
+    every name, folders in ledger.bundles {
+      request.incoming.has(name)
+        or request.leaving.has(name)
+        or result.ledger.bundles.get(name) == folders
+    }
+  }
+
+  // Nothing is put in the place of one of their files, even if that's missing.
+  claim if succeeds {
+    every step in result.steps {
+      if step.after is not :nothing and ledger.files.get(step.path) is some(receipt) {
+        is_given_up(request, step.path, receipt)
+      }
+    }
+  }
+
+  // No folder is removed while a bundle ships it.
+  claim if succeeds {
+    every step in result.steps {
+      step.before is not :folder
+        or every _, folders in result.ledger.bundles { not folders.has(step.path) }
     }
   }
 
@@ -152,6 +174,8 @@ pub fn plan(ledger: Ledger, request: Request, survey: Survey) -> Plan {
 
   planner = Planner { ledger, request, survey, assignment: ownership.assign(ledger, request) }
   missing = planner.missing_folders()
+  prove every path, _ in missing { planner.assignment.folder_users.has(path) }
+  prove every path, _ in missing { not planner.assignment.retained.has(path) }
   clearance = planner.clear_folders()
   placement = planner.place_files(clearance)
 
@@ -191,6 +215,12 @@ fn Planner.missing_folders(self) -> Map<Text, Text> {
     every path, _ in result { @survey.at(path) is :nothing or @is_removable(path) }
   }
 
+  claim if succeeds {
+    every path, name in result {
+      @request.incoming.get(name) is some(bundle) and bundle.folders.has(path)
+    }
+  }
+
   var missing = Map<Text, Text>()
   for name, bundle in @request.incoming {
     for path in bundle.folders {
@@ -218,7 +248,9 @@ fn Planner.dropped_folders(self) -> Set<Text> {
 
 fn Planner.clear_folders(self) -> Clearance {
   claim every path in result.emptied {
-    @ledger.created_folders.has(path) and @survey.at(path) is :folder
+    @ledger.created_folders.has(path)
+      and @survey.at(path) is :folder
+      and not @is_shipped_folder(path)
   }
 
   dropped = @dropped_folders()
@@ -253,7 +285,9 @@ fn Planner.reason_to_keep_folder(self, path: Str, staying: [Text]) -> Reason? {
 
 // Returns a step for each folder, with the shallowest first.
 fn folder_steps(paths: [Text], before: Thing, after: Thing) -> List<Step> {
-  claim every step in result { paths.has(step.path) and step.before == before }
+  claim every step in result {
+    paths.has(step.path) and step.before == before and step.after == after
+  }
 
   paths.sorted_by(names.depth).map(path => Step { path, before, after })
 }
@@ -270,6 +304,7 @@ fn Planner.place_files(self, clearance: Clearance) -> Placement {
     @survey.at(path) is not :other or spares_unread(@ledger, path, receipt)
   }
 
+  claim every path, _ in result.due { not @assignment.retained.has(path) }
   claim every path, _ in result.due { @found(path, clearance) is :nothing or @is_removable(path) }
   claim every path, receipt in @assignment.retained { result.files.get(path) == receipt }
   claim every path, file in @assignment.shipped {
@@ -352,7 +387,7 @@ fn Planner.file_writes(self, placement: Placement, clearance: Clearance) -> List
 
 fn Planner.file_removals(self, placement: Placement) -> List<Step> {
   claim every step in result {
-    @is_removable(step.path) and step.before == @survey.at(step.path)
+    @is_removable(step.path) and step.before == @survey.at(step.path) and step.after is :nothing
   }
 
   var steps = List<Step>()
