@@ -18,11 +18,16 @@ pub fn join(folder: Str, name: Str) -> Text {
   if folder == "" { name } else { "{folder}/{name}" }
 }
 
+// All of `path` up to and including its last slash.
+pub spec fn folder_part(path: Str) -> [u8] { path.bytes[..(path.find_last('/') else -1) + 1] }
+
 // The names to try for a file's new version: app.conf.new, then app.conf.new.2, and so on.
 pub fn beside(path: Str, attempt: Int) -> Text {
-  (folder, name) = split(path)
+  claim folder_part(result) == folder_part(path)
+
+  name = split(path).1
   suffix = if attempt == 1 { ".new" } else { ".new.{attempt}" }
-  join(folder, "{name.first_bytes(max_name_bytes - suffix.size)}{suffix}")
+  "{path[..path.size - name.size]}{name.first_bytes(max_name_bytes - suffix.size)}{suffix}"
 }
 
 expect beside("etc/a.conf", 1) == "etc/a.conf.new"

@@ -1,7 +1,7 @@
 // Works out the steps of a change from the old receipts, the new bundles and what's there now.
 import ./contents { Content, Thing }
 import ./names
-import ./ownership { Assignment, Request, is_given_up }
+import ./ownership { Assignment, Request, Shipped, is_given_up }
 import ./receipts { Ledger, Receipt, is_unedited }
 import ./verdicts
 
@@ -77,10 +77,37 @@ spec fn is_expendable(ledger: Ledger, request: Request, path: Str, thing: Thing)
   }
 }
 
-// Whether `path` holds `content` already, or some step puts it there.
-spec fn delivers(steps: [Step], survey: Survey, path: Str, content: Content) -> Bool {
-  survey.at(path) == :file(content)
-    or any step in steps { step.path == path and step.after == :file(content) }
+// What `path` holds once all the steps have been taken, in order.
+spec fn left_at(steps: [Step], survey: Survey, path: Str) -> Thing {
+  at = steps.find_last_where(step => step.path == path) else return survey.at(path)
+  steps[at].after
+}
+
+// Whether someone has had this version of their file already, and has no copy of it waiting.
+spec fn was_declined(
+  ledger: Ledger,
+  request: Request,
+  survey: Survey,
+  path: Str,
+  content: Content,
+) -> Bool {
+  ledger.files.get(path) is some(had)
+    and had.content == content
+    and had.standing is not :beside(_)
+    and not any beside, receipt in ledger.files {
+      receipt.standing == :beside(path)
+        and is_expendable(ledger, request, beside, survey.at(beside))
+        and survey.at(beside) is :file(_)
+    }
+}
+
+// Whether `beside` is in the same folder as `path`, and is recorded as that bundle's new version of
+// it.
+spec fn is_offer(beside: Str, receipt: Receipt, path: Str, bundle: Str, content: Content) -> Bool {
+  names.folder_part(beside) == names.folder_part(path)
+    and receipt.standing == :beside(path)
+    and receipt.bundle == bundle
+    and receipt.content == content
 }
 
 pub fn plan(ledger: Ledger, request: Request, survey: Survey) -> Plan {
@@ -159,14 +186,27 @@ pub fn plan(ledger: Ledger, request: Request, survey: Survey) -> Plan {
     }
   }
 
-  // A version that the receipts haven't seen is delivered, either at its path or beside it.
+  // A file that's missing or unedited ends up as the new version, and counts as the bundle's own.
   claim if succeeds {
     every _, bundle in request.incoming {
       every path, content in bundle.files {
-        (ledger.files.get(path) is some(had) and had.content == content)
-          or delivers(result.steps, survey, path, content)
+        if survey.at(path) is :nothing or is_a_bundles(ledger, path, survey.at(path)) {
+          left_at(result.steps, survey, path) == :file(content)
+            and is_a_bundles(result.ledger, path, :file(content))
+        }
+      }
+    }
+  }
+
+  // Any other ends up with the new version at its path or beside it, unless that's been declined.
+  claim if succeeds {
+    every name, bundle in request.incoming {
+      every path, content in bundle.files {
+        left_at(result.steps, survey, path) == :file(content)
+          or was_declined(ledger, request, survey, path, content)
           or any beside, receipt in result.ledger.files {
-            receipt.standing == :beside(path) and delivers(result.steps, survey, beside, content)
+            is_offer(beside, receipt, path, name, content)
+              and left_at(result.steps, survey, beside) == :file(content)
           }
       }
     }
@@ -184,11 +224,19 @@ pub fn plan(ledger: Ledger, request: Request, survey: Survey) -> Plan {
   for path, bundle in missing { created_folders[path] = bundle }
 
   // Removals come first, so that a file can take the place of a folder, or a folder that of a file.
+  steps = planner.file_removals(placement)
+    + folder_steps(clearance.emptied.keys(), :folder, :nothing).reversed()
+    + folder_steps(missing.keys(), :nothing, :folder)
+    + planner.file_writes(placement, clearance)
+  prove every path, content in placement.due { left_at(steps, survey, path) == :file(content) }
+  prove every path, file in planner.assignment.shipped {
+    if survey.at(path) == :file(file.content) {
+      left_at(steps, survey, path) == :file(file.content)
+    }
+  }
+
   Plan {
-    steps: planner.file_removals(placement)
-      + folder_steps(clearance.emptied.keys(), :folder, :nothing).reversed()
-      + folder_steps(missing.keys(), :nothing, :folder)
-      + planner.file_writes(placement, clearance),
+    steps,
     kept: placement.kept + planner.files_left_behind(placement) + clearance.kept,
     ledger: Ledger { bundles: planner.assignment.bundles, files: placement.files, created_folders },
   }
@@ -292,8 +340,20 @@ fn folder_steps(paths: [Text], before: Thing, after: Thing) -> List<Step> {
   paths.sorted_by(names.depth).map(path => Step { path, before, after })
 }
 
+// Whether a copy of `file` is due beside `path`, under a name that no bundle ships.
+spec fn Planner.has_offer(self, placement: Placement, path: Str, file: Shipped) -> Bool {
+  any beside, receipt in placement.files {
+    is_offer(beside, receipt, path, file.bundle, file.content)
+      and placement.due.get(beside) == file.content
+      and not @assignment.shipped.has(beside)
+  }
+}
+
 fn Planner.place_files(self, clearance: Clearance) -> Placement {
-  proved require every path, _ in @assignment.shipped { not @assignment.retained.has(path) }
+  proved require every path, _ in @assignment.shipped {
+    not @assignment.retained.has(path) and not @is_shipped_folder(path)
+  }
+
   proved require every path, receipt in @assignment.retained { @ledger.files.get(path) == receipt }
   proved require every path in clearance.emptied { @survey.at(path) is :folder }
   claim every path, receipt in result.files {
@@ -311,18 +371,46 @@ fn Planner.place_files(self, clearance: Clearance) -> Placement {
     result.files.get(path) is some(receipt) and receipt.bundle == file.bundle
   }
 
+  claim every path, _ in result.due { not @is_shipped_folder(path) }
   claim every path, file in @assignment.shipped {
-    (@ledger.files.get(path) is some(had) and had.content == file.content)
-      or @survey.at(path) == :file(file.content)
+    if @survey.at(path) is :nothing or @is_removable(path) {
+      result.due.get(path) == file.content
+        and is_unedited(result.files.get(path), :file(file.content))
+    }
+  }
+
+  claim every path, file in @assignment.shipped {
+    @survey.at(path) == :file(file.content)
       or result.due.get(path) == file.content
-      or any beside, receipt in result.files {
-        receipt.standing == :beside(path) and result.due.get(beside) == file.content
-      }
+      or was_declined(@ledger, @request, @survey, path, file.content)
+      or @has_offer(result, path, file)
   }
 
   var placement = Placement { files: @assignment.retained, due: Map(), kept: [] }
   waiting = @files_with_a_version_waiting()
   for path, file in @assignment.shipped {
+    invariant every other, receipt in @assignment.retained { placement.files.get(other) == receipt }
+    invariant every other, _ in placement.due { not @assignment.retained.has(other) }
+    invariant every done, shipped in @assignment.shipped {
+      _rest.has(done)
+        or (placement.files.get(done) is some(receipt) and receipt.bundle == shipped.bundle)
+    }
+
+    invariant every done, shipped in @assignment.shipped {
+      if not _rest.has(done) and (@survey.at(done) is :nothing or @is_removable(done)) {
+        placement.due.get(done) == shipped.content
+          and is_unedited(placement.files.get(done), :file(shipped.content))
+      }
+    }
+
+    invariant every done, shipped in @assignment.shipped {
+      _rest.has(done)
+        or @survey.at(done) == :file(shipped.content)
+        or placement.due.get(done) == shipped.content
+        or was_declined(@ledger, @request, @survey, done, shipped.content)
+        or @has_offer(placement, done, shipped)
+    }
+
     verdict = verdicts.decide(@released(path), @found(path, clearance), file.content)
     receipt = Receipt { bundle: file.bundle, content: file.content, standing: verdict.standing() }
     placement.files[path] = receipt
@@ -336,7 +424,12 @@ fn Planner.place_files(self, clearance: Clearance) -> Placement {
       beside = @free_name_beside(path, placement)
       placement.files[beside] = Receipt { ..receipt, standing: :beside(path) }
       placement.due[beside] = file.content
+      prove is_offer(beside, placement.files[beside], path, file.bundle, file.content)
+      prove @has_offer(placement, path, file)
       kept.new_version_at = beside
+    } else {
+      prove @survey.at(path) == :file(file.content)
+        or was_declined(@ledger, @request, @survey, path, file.content)
     }
 
     placement.kept.push(kept)
@@ -347,6 +440,10 @@ fn Planner.place_files(self, clearance: Clearance) -> Placement {
 
 // The files beside which an earlier change put a new version that nobody has touched since.
 fn Planner.files_with_a_version_waiting(self) -> Set<Text> {
+  claim every path, receipt in @ledger.files {
+    if receipt.standing is :beside(original) and @is_removable(path) { result.has(original) }
+  }
+
   var waiting = Set<Text>()
   for path, receipt in @ledger.files {
     if receipt.standing is :beside(original) and @is_removable(path) { waiting.add(original) }
@@ -358,6 +455,7 @@ fn Planner.files_with_a_version_waiting(self) -> Set<Text> {
 fn Planner.free_name_beside(self, path: Str, placement: Placement) -> Text {
   claim not placement.files.has(result) and not @assignment.shipped.has(result)
   claim @survey.at(result) is :nothing or @is_removable(result)
+  claim names.folder_part(result) == names.folder_part(path) and not @is_shipped_folder(result)
 
   var attempt = 1
   loop {
@@ -371,10 +469,14 @@ fn Planner.free_name_beside(self, path: Str, placement: Placement) -> Text {
 
 fn Planner.file_writes(self, placement: Placement, clearance: Clearance) -> List<Step> {
   claim every step in result {
-    placement.due.has(step.path) and step.before == @found(step.path, clearance)
+    placement.due.get(step.path) is some(content)
+      and step.after == :file(content)
+      and step.before == @found(step.path, clearance)
   }
 
-  claim every path, content in placement.due { delivers(result, @survey, path, content) }
+  claim every path, content in placement.due {
+    @found(path, clearance) == :file(content) or any step in result { step.path == path }
+  }
 
   var steps = List<Step>()
   for path, content in placement.due {
@@ -387,7 +489,10 @@ fn Planner.file_writes(self, placement: Placement, clearance: Clearance) -> List
 
 fn Planner.file_removals(self, placement: Placement) -> List<Step> {
   claim every step in result {
-    @is_removable(step.path) and step.before == @survey.at(step.path) and step.after is :nothing
+    @is_removable(step.path)
+      and step.before == @survey.at(step.path)
+      and step.after is :nothing
+      and not placement.due.has(step.path)
   }
 
   var steps = List<Step>()
