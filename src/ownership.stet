@@ -102,6 +102,15 @@ pub fn assign(ledger: Ledger, request: Request) -> Assignment {
     every name, bundle in request.incoming { result.bundles.get(name) == bundle.folders }
   }
 
+  // A bundle that leaves has nothing afterward.
+  claim if succeeds {
+    every name, _ in result.bundles { request.incoming.has(name) or not request.leaving.has(name) }
+  }
+
+  claim if succeeds {
+    every _, file in result.shipped { request.incoming.has(file.bundle) }
+  }
+
   // Every folder that's shipped has a user, and isn't any bundle's file.
   claim if succeeds {
     every _, folders in result.bundles {
@@ -144,6 +153,10 @@ fn shipped_files(incoming: Map<Text, Bundle>) -> Map<Text, Shipped> {
     every name, bundle in incoming {
       every path, content in bundle.files { result.get(path) == Shipped { bundle: name, content } }
     }
+  }
+
+  claim if succeeds {
+    every _, file in result { incoming.has(file.bundle) }
   }
 
   var shipped = Map<Text, Shipped>()

@@ -110,6 +110,16 @@ spec fn is_offer(beside: Str, receipt: Receipt, path: Str, bundle: Str, content:
     and receipt.content == content
 }
 
+// Whether an incoming bundle has a file or a folder at `path`, by the receipts `after` the change.
+spec fn is_wanted(request: Request, after: Ledger, path: Str) -> Bool {
+  (after.files.get(path) is some(receipt) and request.incoming.has(receipt.bundle))
+    or any _, bundle in request.incoming { bundle.folders.has(path) }
+}
+
+spec fn explains(kept: [Kept], path: Str) -> Bool {
+  any each in kept { each.path == path }
+}
+
 pub fn plan(ledger: Ledger, request: Request, survey: Survey) -> Plan {
   // No step does away with an edited file, another bundle's file or a folder that it didn't create.
   claim if succeeds {
@@ -212,11 +222,42 @@ pub fn plan(ledger: Ledger, request: Request, survey: Survey) -> Plan {
     }
   }
 
+  // A bundle that's removed leaves no receipt behind.
+  claim if succeeds {
+    every name in request.leaving {
+      request.incoming.has(name)
+        or (not result.ledger.bundles.has(name)
+          and every _, receipt in result.ledger.files { receipt.bundle != name })
+    }
+  }
+
+  // A file that a bundle gives up is gone in the end, unless it's someone's, which is explained.
+  claim if succeeds {
+    every path, receipt in ledger.files {
+      if is_given_up(request, path, receipt) and not is_wanted(request, result.ledger, path) {
+        left_at(result.steps, survey, path) is :nothing
+          or (not is_a_bundles(ledger, path, survey.at(path)) and explains(result.kept, path))
+      }
+    }
+  }
+
+  // Each of its folders is gone too, or is explained.
+  claim if succeeds {
+    every name, folders in ledger.bundles {
+      every path in folders {
+        if request.replaces(name) and not is_wanted(request, result.ledger, path) {
+          left_at(result.steps, survey, path) is :nothing or explains(result.kept, path)
+        }
+      }
+    }
+  }
+
   planner = Planner { ledger, request, survey, assignment: ownership.assign(ledger, request) }
   missing = planner.missing_folders()
   prove every path, _ in missing { planner.assignment.folder_users.has(path) }
   prove every path, _ in missing { not planner.assignment.retained.has(path) }
-  clearance = planner.clear_folders()
+  dropped = planner.dropped_folders()
+  clearance = planner.clear_folders(dropped)
   placement = planner.place_files(clearance)
 
   // A folder that no bundle ships any more is either removed or left to whoever filled it.
@@ -232,6 +273,20 @@ pub fn plan(ledger: Ledger, request: Request, survey: Survey) -> Plan {
   prove every path, file in planner.assignment.shipped {
     if survey.at(path) == :file(file.content) {
       left_at(steps, survey, path) == :file(file.content)
+    }
+  }
+
+  prove every path, _ in placement.due {
+    placement.files.get(path) is some(receipt) and request.incoming.has(receipt.bundle)
+  }
+
+  prove every path: Text {
+    if not placement.due.has(path)
+        and not missing.has(path)
+        and (planner.is_removable(path)
+          or clearance.emptied.has(path)
+          or survey.at(path) is :nothing) {
+      left_at(steps, survey, path) is :nothing
     }
   }
 
@@ -284,6 +339,14 @@ fn Planner.missing_folders(self) -> Map<Text, Text> {
 
 // The folders that some bundle shipped before this change, and doesn't after it.
 fn Planner.dropped_folders(self) -> Set<Text> {
+  claim every name, folders in @ledger.bundles {
+    every path in folders {
+      if @request.replaces(name) {
+        result.has(path) or (@assignment.bundles.get(name) is some(now) and now.has(path))
+      }
+    }
+  }
+
   var dropped = Set<Text>()
   for name, folders in @ledger.bundles {
     if not @request.replaces(name) { continue }
@@ -294,19 +357,33 @@ fn Planner.dropped_folders(self) -> Set<Text> {
   dropped
 }
 
-fn Planner.clear_folders(self) -> Clearance {
+fn Planner.clear_folders(self, dropped: Set<Text>) -> Clearance {
   claim every path in result.emptied {
     @ledger.created_folders.has(path)
       and @survey.at(path) is :folder
       and not @is_shipped_folder(path)
   }
 
-  dropped = @dropped_folders()
+  claim every path in dropped {
+    @survey.at(path) is :nothing
+      or @is_removable(path)
+      or result.emptied.has(path)
+      or explains(result.kept, path)
+  }
+
   var clearance = Clearance { emptied: Set(), kept: [] }
   var staying = Map<Text, List<Text>>()  // the names that stay in each folder
 
   // In this order, all that's in a folder is settled before the folder is.
-  for path in @survey.things.keys().sorted().reversed() {
+  paths = @survey.things.keys().sorted().reversed()
+  for at, path in paths {
+    invariant every done in paths[..at] {
+      not dropped.has(done)
+        or @is_removable(done)
+        or clearance.emptied.has(done)
+        or explains(clearance.kept, done)
+    }
+
     if @is_removable(path) { continue }
     if dropped.has(path) {
       reason = @reason_to_keep_folder(path, staying.get(path) else []) else {
@@ -333,6 +410,10 @@ fn Planner.reason_to_keep_folder(self, path: Str, staying: [Text]) -> Reason? {
 
 // Returns a step for each folder, with the shallowest first.
 fn folder_steps(paths: [Text], before: Thing, after: Thing) -> List<Step> {
+  claim every path in paths {
+    any step in result { step.path == path }
+  }
+
   claim every step in result {
     paths.has(step.path) and step.before == before and step.after == after
   }
@@ -355,6 +436,7 @@ fn Planner.place_files(self, clearance: Clearance) -> Placement {
   }
 
   proved require every path, receipt in @assignment.retained { @ledger.files.get(path) == receipt }
+  proved require every _, file in @assignment.shipped { @request.incoming.has(file.bundle) }
   proved require every path in clearance.emptied { @survey.at(path) is :folder }
   claim every path, receipt in result.files {
     is_a_bundles(@ledger, path, @survey.at(path)) or not is_unedited(receipt, @survey.at(path))
@@ -371,6 +453,11 @@ fn Planner.place_files(self, clearance: Clearance) -> Placement {
     result.files.get(path) is some(receipt) and receipt.bundle == file.bundle
   }
 
+  claim every path, receipt in result.files {
+    @assignment.retained.get(path) == receipt or @request.incoming.has(receipt.bundle)
+  }
+
+  claim every path, _ in result.due { result.files.has(path) }
   claim every path, _ in result.due { not @is_shipped_folder(path) }
   claim every path, file in @assignment.shipped {
     if @survey.at(path) is :nothing or @is_removable(path) {
@@ -495,6 +582,12 @@ fn Planner.file_removals(self, placement: Placement) -> List<Step> {
       and not placement.due.has(step.path)
   }
 
+  claim every path, _ in @ledger.files {
+    if @is_removable(path) and not placement.due.has(path) {
+      any step in result { step.path == path }
+    }
+  }
+
   var steps = List<Step>()
   for path, _ in @ledger.files {
     if @is_removable(path) and not placement.due.has(path) {
@@ -507,6 +600,13 @@ fn Planner.file_removals(self, placement: Placement) -> List<Step> {
 
 // The files that no bundle has any more, but that aren't the installer's to remove.
 fn Planner.files_left_behind(self, placement: Placement) -> List<Kept> {
+  claim every path, _ in @ledger.files {
+    placement.files.has(path)
+      or @survey.at(path) is :nothing
+      or @is_removable(path)
+      or explains(result, path)
+  }
+
   var kept = List<Kept>()
   for path, receipt in @ledger.files {
     if placement.files.has(path) or @survey.at(path) is :nothing { continue }
