@@ -124,6 +124,12 @@ pub fn assign(ledger: Ledger, request: Request) -> Assignment {
     }
   }
 
+  claim if succeeds {
+    every path, user in result.folder_users {
+      result.bundles.get(user) is some(folders) and folders.has(path)
+    }
+  }
+
   for name in request.leaving.union(request.donors) {
     if not ledger.bundles.has(name) { fail Conflict.not_installed(name) }
   }
@@ -174,6 +180,8 @@ fn users_of_folders(bundles: Map<Text, List<Text>>) -> Map<Text, Text> {
   claim every _, folders in bundles {
     every path in folders { result.has(path) }
   }
+
+  claim every path, user in result { bundles.get(user) is some(folders) and folders.has(path) }
 
   var users = Map<Text, Text>()
   for name, folders in bundles {

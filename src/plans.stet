@@ -120,6 +120,29 @@ spec fn explains(kept: [Kept], path: Str) -> Bool {
   any each in kept { each.path == path }
 }
 
+spec fn is_someones(ledger: Ledger, survey: Survey, path: Str) -> Bool {
+  survey.at(path) is not :nothing and not is_a_bundles(ledger, path, survey.at(path))
+}
+
+// Whether something is directly inside `folder` that no step removes.
+spec fn stays_filled(steps: [Step], survey: Survey, folder: Str) -> Bool {
+  any inside in survey.things.keys() {
+    names.parent(inside) == folder
+      and every step in steps { step.path != inside or step.after is not :nothing }
+  }
+}
+
+spec fn is_true(kept: Kept, ledger: Ledger, survey: Survey, planned: Plan) -> Bool {
+  match kept.reason {
+    :edited | :not_placed => is_someones(ledger, survey, kept.path)
+    :folder_replaced => survey.at(kept.path) is not :folder
+    :folder_not_created => not ledger.created_folders.has(kept.path)
+    :folder_in_use(bundle) =>
+      planned.ledger.bundles.get(bundle) is some(folders) and folders.has(kept.path)
+    :folder_not_empty(_) => stays_filled(planned.steps, survey, kept.path)
+  }
+}
+
 pub fn plan(ledger: Ledger, request: Request, survey: Survey) -> Plan {
   // No step does away with an edited file, another bundle's file or a folder that it didn't create.
   claim if succeeds {
@@ -152,6 +175,21 @@ pub fn plan(ledger: Ledger, request: Request, survey: Survey) -> Plan {
   claim if succeeds {
     every path, _ in result.ledger.created_folders {
       ledger.created_folders.has(path) or survey.at(path) is not :folder
+    }
+  }
+
+  // One that a step makes is, for as long as a bundle ships it, so that it can go with the last.
+  claim if succeeds {
+    every step in result.steps {
+      step.after is not :folder or result.ledger.created_folders.has(step.path)
+    }
+  }
+
+  claim if succeeds {
+    every _, folders in result.ledger.bundles {
+      every path in folders {
+        not ledger.created_folders.has(path) or result.ledger.created_folders.has(path)
+      }
     }
   }
 
@@ -252,6 +290,11 @@ pub fn plan(ledger: Ledger, request: Request, survey: Survey) -> Plan {
     }
   }
 
+  // No explanation is a mere excuse.
+  claim if succeeds {
+    every kept in result.kept { is_true(kept, ledger, survey, result) }
+  }
+
   planner = Planner { ledger, request, survey, assignment: ownership.assign(ledger, request) }
   missing = planner.missing_folders()
   prove every path, _ in missing { planner.assignment.folder_users.has(path) }
@@ -288,6 +331,16 @@ pub fn plan(ledger: Ledger, request: Request, survey: Survey) -> Plan {
           or survey.at(path) is :nothing) {
       left_at(steps, survey, path) is :nothing
     }
+  }
+
+  prove every step in steps {
+    step.after is not :nothing
+      or planner.is_removable(step.path)
+      or clearance.emptied.has(step.path)
+  }
+
+  prove every kept in clearance.kept {
+    if kept.reason is :folder_not_empty(_) { stays_filled(steps, survey, kept.path) }
   }
 
   Plan {
@@ -357,7 +410,25 @@ fn Planner.dropped_folders(self) -> Set<Text> {
   dropped
 }
 
+// Whether one of `paths` is directly inside `folder`, and isn't going away.
+spec fn Planner.holds_one_of(self, folder: Str, paths: [Text], emptied: Set<Text>) -> Bool {
+  any inside in paths {
+    names.parent(inside) == folder and not @is_removable(inside) and not emptied.has(inside)
+  }
+}
+
+spec fn Planner.keeps_folder(self, kept: Kept, paths: [Text], emptied: Set<Text>) -> Bool {
+  match kept.reason {
+    :edited | :not_placed => false
+    :folder_replaced => @survey.at(kept.path) is not :folder
+    :folder_not_created => not @ledger.created_folders.has(kept.path)
+    :folder_in_use(bundle) => @assignment.folder_users.get(kept.path) == bundle
+    :folder_not_empty(_) => @holds_one_of(kept.path, paths, emptied)
+  }
+}
+
 fn Planner.clear_folders(self, dropped: Set<Text>) -> Clearance {
+  claim every kept in result.kept { @keeps_folder(kept, @survey.things.keys(), result.emptied) }
   claim every path in result.emptied {
     @ledger.created_folders.has(path)
       and @survey.at(path) is :folder
@@ -376,7 +447,11 @@ fn Planner.clear_folders(self, dropped: Set<Text>) -> Clearance {
 
   // In this order, all that's in a folder is settled before the folder is.
   paths = @survey.things.keys().sorted().reversed()
+  prove every i in 0..paths.size { not paths[..i].has(paths[i]) }
   for at, path in paths {
+    invariant every done in clearance.emptied { paths[..at].has(done) }
+    invariant every folder, _ in staying { @holds_one_of(folder, paths[..at], clearance.emptied) }
+    invariant every kept in clearance.kept { @keeps_folder(kept, paths[..at], clearance.emptied) }
     invariant every done in paths[..at] {
       not dropped.has(done)
         or @is_removable(done)
@@ -437,6 +512,10 @@ fn Planner.place_files(self, clearance: Clearance) -> Placement {
 
   proved require every path, receipt in @assignment.retained { @ledger.files.get(path) == receipt }
   proved require every _, file in @assignment.shipped { @request.incoming.has(file.bundle) }
+  proved require every path, receipt in @ledger.files {
+    @request.releases(path, receipt) or @assignment.retained.has(path)
+  }
+
   proved require every path in clearance.emptied { @survey.at(path) is :folder }
   claim every path, receipt in result.files {
     is_a_bundles(@ledger, path, @survey.at(path)) or not is_unedited(receipt, @survey.at(path))
@@ -455,6 +534,10 @@ fn Planner.place_files(self, clearance: Clearance) -> Placement {
 
   claim every path, receipt in result.files {
     @assignment.retained.get(path) == receipt or @request.incoming.has(receipt.bundle)
+  }
+
+  claim every kept in result.kept {
+    kept.reason is :edited | :not_placed and is_someones(@ledger, @survey, kept.path)
   }
 
   claim every path, _ in result.due { result.files.has(path) }
@@ -600,6 +683,14 @@ fn Planner.file_removals(self, placement: Placement) -> List<Step> {
 
 // The files that no bundle has any more, but that aren't the installer's to remove.
 fn Planner.files_left_behind(self, placement: Placement) -> List<Kept> {
+  proved require every path, receipt in @ledger.files {
+    @request.releases(path, receipt) or placement.files.has(path)
+  }
+
+  claim every kept in result {
+    kept.reason is :edited | :not_placed and is_someones(@ledger, @survey, kept.path)
+  }
+
   claim every path, _ in @ledger.files {
     placement.files.has(path)
       or @survey.at(path) is :nothing
