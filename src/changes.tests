@@ -1,16 +1,53 @@
-// Random histories of changes and edits, judged by the files alone and never by the receipts.
+// Histories of changes and edits, judged by the files alone and never by the receipts.
+import file_details
 import sockets
 import system { FakeDisk }
+import ./model { Item, Model, Order, Tree }
 
 with Fs, Disk, FileInfo, FileControl = FakeDisk.new()
 with Signals = sockets.FakeSignals.new()
 
-type Name = a | b
-type Version = one | two
+type Name = a | b | c
 
-// A bundle has a file f or not, and something or nothing at d. So bundles often overlap.
-data Layout { f: Version?, d: Shape }
-type Shape = absent | file(Version) | empty_folder | folder(Version) | deep_folder(Version)
+// Bundles ship these, and people save them too, so an edit can equal a bundle's version.
+type Version = one | two | executable | link | link_to_folder
+
+fn Version.item(self) -> Item {
+  match self {
+    :one => :file("one", 0o644)
+    :two => :file("two", 0o644)
+    :executable => :file("one", 0o755)
+    :link => :link("one")
+    :link_to_folder => :link("earlier")
+  }
+}
+
+const mine: Item = :file("mine", 0o644)
+
+// A bundle has a file f or not, and one other thing. So bundles often overlap.
+data Layout { f: Version?, rest: Shape = :absent }
+
+type Shape =
+  | absent
+  | file(Version)
+  | empty_folder
+  | folder(Version)
+  | deep_folder(Version)
+  | f_new(Version)
+
+fn Layout.tree(self) -> Tree {
+  var entries: List<(Text, Item)> = match @rest {
+    :absent => []
+    :file(version) => [("d", version.item())]
+    :empty_folder => [("d", :folder)]
+    :folder(version) => [("d", :folder), ("d/f", version.item())]
+    :deep_folder(version) => [("d", :folder), ("d/e", :folder), ("d/e/f", version.item())]
+    :f_new(version) => [("f.new", version.item())]
+  }
+
+  if @f is some(version) { entries.push(("f", version.item())) }
+  Map.of_pairs(entries)
+}
 
 table Spot | path: Str {
   f        | "f"
@@ -18,168 +55,156 @@ table Spot | path: Str {
   d        | "d"
   in_d     | "d/f"
   in_d_new | "d/f.new"
+  e        | "d/e"
   deep     | "d/e/f"
 }
 
 type Action =
   | install(Name, Layout)
-  | install_both(Layout, Layout)
-  | take_over(Name, Layout)
+  | install_both(Name, Layout, Name, Layout)
+  | take_over(Name, Layout, donor: Name)
+  | upgrade(Name, Version)  // the same paths as before
   | remove(Name)
   | save(Spot)
+  | save_version(Spot, Version)
+  | make_private(Spot)
+  | accept(Spot)
+  | make_folder(Spot)
   | delete(Spot)
 
-// Each path's text, or `folder`.
-type Tree = Map<Text, Text>
-const folder = "(folder)"
-const mine = "mine"
-
-fn Layout.tree(self) -> Tree {
-  var entries: List<(Text, Text)> = match @d {
-    :absent => []
-    :file(version) => [("d", version.name)]
-    :empty_folder => [("d", folder)]
-    :folder(version) => [("d", folder), ("d/f", version.name)]
-    :deep_folder(version) => [("d", folder), ("d/e", folder), ("d/e/f", version.name)]
-  }
-
-  if @f is some(version) { entries.push(("f", version.name)) }
-  Map.of_pairs(entries)
+fn read_tree() -> Tree {
+  top = io.Folder.open_to_read("top")
+  entries = top.walk(path => path != ".lodge").filter(entry => entry.name != ".lodge")
+  Map.of(
+    entries,
+    entry => (
+      entry.name,
+      match entry.stat.kind {
+        :folder => Item.folder
+        :link => :link(file_details.link_target_in(top, entry.name).utf8_lossy())
+        else => :file(
+          top.read_text(entry.name),
+          file_details.metadata_of(top.open(entry.name)).mode & 0o7777,
+        )
+      },
+    ),
+  )
 }
 
-fn read_tree() -> Tree {
-  entries = io.walk("top", path => path != ".lodge").filter(entry => entry.name != ".lodge")
-  top = io.Folder.open_to_read("top")
-  Map.of(entries, entry => {
-    (entry.name, if entry.stat.kind is :folder { folder } else { top.read_text(entry.name) })
-  })
+fn put(folder: io.Folder, path: Str, item: Item) {
+  match item {
+    :folder => folder.make_folders(path)
+    :link(target) => file_details.make_symlink_below(folder, path, target)
+    :file(text, mode) => {
+      folder.save(path, text)
+      file_details.set_metadata(folder, path, mode: mode)
+    }
+  }
 }
 
 fn stage(name: Str, tree: Tree) -> io.Folder {
   io.remove_tree("stage/{name}")
   staged = io.Folder.open_or_create("stage/{name}")
-  for path, text in tree {
-    if text == folder { staged.make_folders(path) } else { staged.save(path, text) }
-  }
-
+  for path, item in tree { put(staged, path, item) }
   staged
 }
 
-// What each installed bundle ships, and the folders that are people's own.
-type Model { bundles: Map<Text, Tree> = Map(), own_folders: Set<Text> = Set() }
+// `earlier_folders` are those that were there before any installation, until someone deletes them.
+type History { model: Model = Model {}, earlier_folders: Set<Text> }
 
-fn Model.change(edit self, incoming: Map<Text, Tree>, leaving: Text? = none, donor: Text? = none) {
-  var request = Request {}, sources = Map<Text, io.Folder>(), bundles = copy @bundles
-  if leaving is some(name) {
-    request.leaving.add(name)
-    bundles.swap_remove(name)
-  }
+fn History.new(has_d: Bool) -> History {
+  top = io.Folder.open_or_create("top")
+  put(top, "earlier", :folder)
+  put(top, "earlier/f", Version.one.item())
+  if has_d { put(top, "d", :folder) }
+  History { earlier_folders: Set.of(top.list_names()) }
+}
 
-  for name, tree in incoming {
+fn History.change(edit self, order: Order) {
+  var request = Request {}, sources = Map<Text, io.Folder>()
+  if order.leaving is some(name) { request.leaving.add(name) }
+  if order.donor is some(name) and @model.bundles.has(name) { request.donors.add(name) }
+  for name, tree in order.incoming {
     sources[name] = stage(name, tree)
     request.incoming[name] = disk.read_bundle(sources[name])
-    bundles[name] = tree
-    if donor is some(other) and edit bundles.get(other) is some(given) {
-      request.donors.add(other)
-      given.retain((path, text) => text == folder or (tree.get(path) else folder) == folder)
-    }
   }
 
   before = read_tree()
-  is_fair =
-    (leaving is none or bundles.size < @bundles.size) and can_coexist(bundles, incoming, before)
+  predicted = @model.predict(before, order)
   _ = change("top", request, sources) catch e {
-    expect not is_fair and e is ownership.Conflict(_) | plans.Blocked(_)
+    expect predicted is none and e is ownership.Conflict(_) | plans.Blocked(_)
     expect read_tree() == before
     return
   }
 
-  expect is_fair
+  // This much has to hold even if the model shares a mistake with the program.
   after = read_tree()
-  @check_nothing_is_lost(before, after, bundles, incoming)
-  @check_versions_arrived(after, incoming)
-  @bundles = bundles
-  @check_nothing_is_left(after)
-}
-
-// Only a folder can be in two bundles, and nobody's own file can be turned into one.
-fn can_coexist(bundles: Map<Text, Tree>, incoming: Map<Text, Tree>, found: Tree) -> Bool {
-  is_blocked =
-    incoming.any((_, tree) => tree.any((path, text) => text == folder and found.get(path) == mine))
-  [first, second] = bundles.values() else return not is_blocked
-  not is_blocked and first.all((path, text) => {
-    not second.has(path) or (text == folder and second[path] == folder)
-  })
-}
-
-fn Model.check_nothing_is_lost(
-  self,
-  before: Tree,
-  after: Tree,
-  bundles: Map<Text, Tree>,
-  incoming: Map<Text, Tree>,
-) {
-  for path, text in before {
-    is_a_bystanders = bundles.any((name, tree) => not incoming.has(name) and tree.has(path))
-    if text == mine or @own_folders.has(path) or is_a_bystanders { expect after.get(path) == text }
-  }
-}
-
-fn Model.check_versions_arrived(self, after: Tree, incoming: Map<Text, Tree>) {
-  for _, tree in incoming {
-    for path, text in tree {
-      if after.get(path) == text { continue }
-      expect text != folder
-        and after.get(path) is some(found)
-        and (found == mine or found == folder)
-      was_shipped_before = @bundles.any((_, old_tree) => old_tree.get(path) == text)
-      expect was_shipped_before or ["{path}.new", "{path}.new.2"].any(at => after.get(at) == text)
+  for path, item in before {
+    is_a_bystanders = @model.bundles.any((name, tree) => not order.names(name) and tree.has(path))
+    if item == mine or @earlier_folders.has(path) or is_a_bystanders {
+      expect after.get(path) == item
     }
   }
+
+  outcome = predicted else panic("the change should have been refused")
+  expect after == outcome.tree
+  @model = outcome.model
 }
 
-fn Model.check_nothing_is_left(edit self, after: Tree) {
-  for path, text in after {
-    original = path.cut_text(".new").0
-    is_shipped = @bundles.any((_, tree) => tree.get(original) == text)
-    if is_shipped or text == mine or @own_folders.has(path) { continue }
+// Someone deletes whatever is at `spot`, and puts `item` there, if it has a folder to go in.
+fn History.overwrite(edit self, spot: Spot, item: Item?) {
+  (folder, name) = spot.path.cut_last('/')
+  if name is not none and read_tree().get(folder) != :folder { return }
 
-    // A folder stays for what's in it, and from then on it's the business of whoever filled it.
-    expect text == folder and after.any((below, _) => below.starts_with("{path}/"))
-    @own_folders.add(path)
-  }
-}
-
-fn Model.act(edit self, action: Action) {
   top = io.Folder.open_to_edit("top")
+  top.remove_tree(spot.path)
+  @earlier_folders.swap_remove(spot.path)
+  if item is some(new) { put(top, spot.path, new) }
+}
+
+fn only(name: Name, take tree: Tree) -> Map<Text, Tree> { Map.of_pairs([(name.name, tree)]) }
+
+fn History.act(edit self, action: Action) {
   match action {
-    :install(name, layout) => @change(Map.of_pairs([(name.name, layout.tree())]))
-    :install_both(a, b) => @change(Map.of_pairs([("a", a.tree()), ("b", b.tree())]))
-    :take_over(name, layout) =>
-      @change(Map.of_pairs([(name.name, layout.tree())]), donor: if name is :a { "b" } else { "a" })
-    :remove(name) => @change(Map(), leaving: name.name)
-    :save(spot) => top.save(spot.path, mine) catch io.Error {
-      reason: :missing | :not_folder | :is_folder,
-      ..,
-    } {}
-    :delete(spot) => if read_tree().get(spot.path) is some(text) and text != folder {
-      top.remove(spot.path)
+    :install(name, layout) => @change(Order { incoming: only(name, layout.tree()) })
+    :install_both(first, its, second, other) => @change(Order {
+      incoming: Map.of_pairs([(first.name, its.tree()), (second.name, other.tree())]),
+    })
+    :take_over(name, layout, donor) =>
+      @change(Order { incoming: only(name, layout.tree()), donor: donor.name })
+    :upgrade(name, version) => {
+      var tree = copy @model.bundles.get(name.name) else Layout { f: version }.tree()
+      for path in tree.keys() {
+        if tree[path] is not :folder { tree[path] = version.item() }
+      }
+
+      @change(Order { incoming: only(name, tree) })
     }
+    :remove(name) => @change(Order { leaving: name.name })
+    :save(spot) => @overwrite(spot, mine)
+    :save_version(spot, version) => @overwrite(spot, version.item())
+    :make_private(spot) => if read_tree().get(spot.path) is some(:file(text, _)) {
+      @overwrite(spot, :file(text, 0o600))
+    }
+    :accept(spot) => if read_tree().get("{spot.path}.new") is some(:file(_, _) | :link(_)) {
+      @overwrite(spot, none)
+      io.Folder.open_to_edit("top").rename("{spot.path}.new", spot.path)
+    }
+    :make_folder(spot) => @overwrite(spot, :folder)
+    :delete(spot) => @overwrite(spot, none)
   }
+}
+
+fn check_history(has_d: Bool, actions: [Action]) {
+  var history = History(has_d)
+  for action in actions { history.act(action) }
+  for name in Name.all { history.act(:remove(name)) }
+  expect io.list_names("top").all(name => not name.starts_with(".lodge"))
 }
 
 test "no history loses someone's work, or leaves a bundle's behind" (
   has_d: Bool,
   actions: List<Action>,
 ) {
-  var model = Model {}
-  io.make_folders("top")
-  if has_d {
-    io.make_folders("top/d")
-    model.own_folders.add("d")
-  }
-
-  for action in actions { model.act(action) }
-  for name in Name.all { model.act(:remove(name)) }
-  expect not io.exists("top/.lodge")
+  check_history(has_d, actions)
 }
