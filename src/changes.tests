@@ -1,8 +1,8 @@
-// Histories of changes and edits, judged by the files alone and never by the receipts.
+// Histories of changes and edits, judged by the files and the reports, and never by the receipts.
 import file_details
 import sockets
 import system { FakeDisk }
-import ./model { Item, Model, Order, Tree }
+import ./model { Item, Model, Order, State, Tree, Wordings }
 
 with Fs, Disk, FileInfo, FileControl = FakeDisk.new()
 with Signals = sockets.FakeSignals.new()
@@ -131,7 +131,7 @@ fn History.change(edit self, order: Order) {
 
   before = read_tree()
   predicted = @model.predict(before, order)
-  _ = change("top", request, sources) catch e {
+  printed = change("top", request, sources) catch e {
     expect predicted is none and e is ownership.Conflict(_) | plans.Blocked(_)
     expect read_tree() == before
     return
@@ -148,7 +148,15 @@ fn History.change(edit self, order: Order) {
 
   outcome = predicted else panic("the change should have been refused")
   expect after == outcome.tree
+  check_report(printed, model.report(State { model: @model, tree: before }, order, outcome))
   @model = outcome.model
+}
+
+fn check_report(printed: Str, expected: [Wordings]) {
+  lines = printed.lines().map(line => copy line)
+  closest =
+    expected.map(wordings => copy (wordings.first_where(line => lines.has(line)) else wordings[0]))
+  expect lines.sorted() == closest.sorted()
 }
 
 // Someone deletes whatever is at `spot`, and puts `item` there, if it has a folder to go in.

@@ -14,9 +14,11 @@ pub data Model {
   copies: Map<Text, Text> = Map(),   // where each new version was put, and the file that it's for
   lookalikes: Set<Text> = Set(),     // people's files that a bundle's version happened to equal
   created: Set<Text> = Set(),        // the folders that lodge made
+  written: Set<Text> = Set(),        // the files that lodge wrote, whatever has become of them
 }
 
-pub data Outcome { model: Model, tree: Tree }
+// The model and the files at one moment.
+pub data State { model: Model, tree: Tree }
 
 fn has_file(tree: Tree, path: Str) -> Bool { tree.get(path) is some(item) and item is not :folder }
 
@@ -33,9 +35,11 @@ fn Model.version(self, path: Str) -> Item? {
   @bundles[try @owner(path)][@copies.get(path) else path]
 }
 
-fn Model.folder_user(self, path: Str) -> Text? {
-  @bundles.keys().first_where(name => @bundles[name].get(path) == :folder)
+fn Model.folder_users(self, path: Str) -> List<Text> {
+  @bundles.keys().filter(name => @bundles[name].get(path) == :folder)
 }
+
+fn Model.ships_folder(self, path: Str) -> Bool { not @folder_users(path).is_empty() }
 
 fn Model.is_lodges(self, path: Str, item: Item?) -> Bool {
   if item == :folder { return @created.has(path) }
@@ -43,7 +47,7 @@ fn Model.is_lodges(self, path: Str, item: Item?) -> Bool {
 }
 
 // Returns none if the order has to be refused.
-pub fn Model.predict(self, before: Tree, order: Order) -> Outcome? {
+pub fn Model.predict(self, before: Tree, order: Order) -> State? {
   if order.leaving is some(name) and not @bundles.has(name) { return none }
 
   var next = @without_what_is_given_up(order)
@@ -51,11 +55,7 @@ pub fn Model.predict(self, before: Tree, order: Order) -> Outcome? {
     before.filter((path, item) => not @is_lodges(path, item) or next.owner(path) is not none)
   for name, shipped in order.incoming {
     for path, item in shipped {
-      is_clash = if item is :folder {
-        has_file(tree, path)
-      } else {
-        next.folder_user(path) is not none
-      }
+      is_clash = if item is :folder { has_file(tree, path) } else { next.ships_folder(path) }
 
       if is_clash or next.owner(path) is not none { return none }
     }
@@ -64,13 +64,13 @@ pub fn Model.predict(self, before: Tree, order: Order) -> Outcome? {
   }
 
   // Of lodge's folders, those stay that are still shipped, or have something in them that stays.
-  next.created = @created.filter(path => next.folder_user(path) is not none)
+  next.created = @created.filter(path => next.ships_folder(path))
   for path, item in before {
     is_needed = next.created.has(path) or tree.any((below, _) => below.starts_with("{path}/"))
     if item is :folder and is_needed { tree[path] = :folder }
   }
 
-  var outcome = Outcome { model: next, tree }
+  var outcome = State { model: next, tree }
   for _, shipped in order.incoming {
     for path, item in shipped { outcome.place(path, item, self, before) }
   }
@@ -90,13 +90,14 @@ fn Model.without_what_is_given_up(self, order: Order) -> Model {
 
   next.copies = next.copies.filter((path, _) => next.owner(path) is not none)
   next.lookalikes = @lookalikes.filter(path => next.owner(path) is not none)
+  next.written = @written.filter(path => next.owner(path) is not none)
   next
 }
 
-fn Outcome.place(edit self, path: Str, item: Item, earlier: Model, before: Tree) {
+fn State.place(edit self, path: Str, item: Item, earlier: Model, before: Tree) {
   if not @tree.has(path) {
     @tree[path] = item
-    if item is :folder { @model.created.add(path) }
+    if item is :folder { @model.created.add(path) } else { @model.written.add(path) }
     return
   }
 
@@ -105,6 +106,8 @@ fn Outcome.place(edit self, path: Str, item: Item, earlier: Model, before: Tree)
   is_known = earlier.version(path) == item and not earlier.copies.has(path)
   if @tree[path] == item or (is_known and earlier.lookalikes.has(path)) {
     @model.lookalikes.add(path)
+  } else if earlier.written.has(path) and not earlier.copies.has(path) {
+    @model.written.add(path)
   }
 
   is_waiting =
@@ -112,11 +115,94 @@ fn Outcome.place(edit self, path: Str, item: Item, earlier: Model, before: Tree)
   if @tree[path] == item or (is_known and not is_waiting) { return }
 
   var at = "{path}.new", number = 1
-  while @tree.has(at) or @model.owner(at) is not none or @model.folder_user(at) is not none {
+  while @tree.has(at) or @model.owner(at) is not none or @model.ships_folder(at) {
     number += 1
     at = "{path}.new.{number}"
   }
 
   @tree[at] = item
   @model.copies[at] = path
+  @model.written.add(at)
+}
+
+// A line of a report, in each way that it may be worded.
+pub type Wordings = List<Text>
+
+// The lines that the report of a change has to have, in any order.
+pub fn report(before: State, order: Order, after: State) -> List<Wordings> {
+  var lines = List<Wordings>()
+  for path in Set.of(before.tree.keys() + after.tree.keys()) {
+    for line in changes_at(path, before, after) { lines.push([line]) }
+    if why_file_stays(path, before, order, after) is some(line) { lines.push([line]) }
+    if why_folder_stays(path, before, after) is some(wordings) { lines.push(wordings) }
+  }
+
+  if order.leaving is some(name) { lines.push(["{name}: removed"]) }
+  for name, _ in order.incoming {
+    news = if before == after { "up to date" } else { "upgraded" }
+    lines.push(["{name}: {if before.model.bundles.has(name) { news } else { "installed" }}"])
+  }
+
+  lines
+}
+
+fn changes_at(path: Str, before: State, after: State) -> List<Text> {
+  var lines = List<Text>()
+  if before.model.owner(path) is some(from) and after.model.owner(path) is some(to) and from != to {
+    lines.push("passed {path} from {from} to {to}")
+  }
+
+  if before.tree.get(path) == after.tree.get(path) { return lines }
+  if has_file(before.tree, path) and has_file(after.tree, path) {
+    return lines + ["replaced {path}"]
+  }
+
+  for (verb, found) in [("removed", before.tree.get(path)), ("added", after.tree.get(path))] {
+    if found is some(item) {
+      lines.push("{verb} {path}{if item is :folder { "/" } else { "" }}")
+    }
+  }
+
+  lines
+}
+
+// A file is explained if it's someone's, and an incoming bundle ships it or its bundle gives it up.
+fn why_file_stays(path: Str, before: State, order: Order, after: State) -> Text? {
+  found = try before.tree.get(path)
+  is_someones =
+    after.tree.get(path) == found and (found is :folder or not before.model.is_lodges(path, found))
+  is_shipped = order.incoming.any((_, tree) => has_file(tree, path))
+  is_forgotten = before.model.owner(path) is not none and after.model.owner(path) is none
+  if not is_someones or not (is_shipped or is_forgotten) { return none }
+
+  was_written = if is_shipped {
+    after.model.written.has(path)
+  } else {
+    before.model.written.has(path)
+  }
+
+  line =
+    "kept {path}: {if was_written { "it has been edited" } else { "lodge didn't put it there" }}"
+  for at, original in after.model.copies {
+    if original == path { return "{line}, so the new version is {at}" }
+  }
+
+  line
+}
+
+// A folder is explained if a bundle stops shipping it, and it or what took its place is still
+// there.
+fn why_folder_stays(path: Str, before: State, after: State) -> Wordings? {
+  found = try before.tree.get(path)
+  users = after.model.folder_users(path)
+  is_dropped = before.model.folder_users(path).any(name => not users.has(name))
+  if not is_dropped or after.tree.get(path) != found { return none }
+
+  if found is not :folder { return ["kept {path}: someone put it in place of a folder"] }
+  if not before.model.created.has(path) { return ["kept {path}/: lodge didn't create it"] }
+  if not users.is_empty() { return users.map(user => "kept {path}/: {user} uses it") }
+
+  paths = after.tree.keys()
+  names = paths.filter_map(below => below.strip_prefix("{path}/")).filter(name => not name.has('/'))
+  ["kept {path}/: it still holds {names.sorted().join(", ")}"]
 }
