@@ -216,3 +216,67 @@ test "no history loses someone's work, or leaves a bundle's behind" (
 ) {
   check_history(has_d, actions)
 }
+
+// A history so far, with the disk that it left.
+type Branch { history: History, disk: FakeDisk }
+
+// Tries each action in every state that they can reach, which random histories seldom do.
+fn check_every_history(actions: [Action]) {
+  var first_disk = FakeDisk.new(), seen = Set<Text>(), pending = List<Branch>()
+  history = with Fs, Disk, FileInfo, FileControl = edit first_disk { History(has_d: false) }
+  pending.push(Branch { history, disk: first_disk })
+  while pending.pop() is some(branch) {
+    for action in actions {
+      var next = copy branch.history, its_disk = copy branch.disk
+      state = with Fs, Disk, FileInfo, FileControl = edit its_disk {
+        next.act(action)
+        State { model: next.model, tree: read_tree() }
+      }
+
+      if seen.add(state.key()) { pending.push(Branch { history: next, disk: its_disk }) }
+    }
+  }
+
+  expect seen.size > 100  // So the search didn't stop short.
+}
+
+test "every history of one file and its new version agrees with the model" {
+  var actions: List<Action> = [:remove(:a), :accept(:f), :make_private(:f), :make_folder(:f)]
+  for version in [Version.one, :two] { actions.push(:install(:a, Layout { f: version })) }
+  for spot in [Spot.f, :f_new] {
+    actions += [:save(spot), :save_version(spot, :one), :save_version(spot, :two), :delete(spot)]
+  }
+
+  check_every_history(actions)
+}
+
+test "every history of two bundles that want one file agrees with the model" {
+  check_every_history([
+    :install(:a, Layout { f: :one }),
+    :take_over(:a, Layout { f: :two }, donor: :b),
+    :take_over(:b, Layout { f: :two }, donor: :a),
+    :take_over(:b, Layout { f: none, rest: :f_new(:two) }, donor: :a),
+    :install_both(:a, Layout { f: none }, :b, Layout { f: :one }),
+    :remove(:a),
+    :remove(:b),
+    :save(:f),
+    :accept(:f),
+    :delete(:f_new),
+  ])
+}
+
+test "every history of a folder that two bundles share agrees with the model" {
+  check_every_history([
+    :install(:a, Layout { f: none, rest: :deep_folder(:one) }),
+    :install(:a, Layout { f: none, rest: :file(:link_to_folder) }),
+    :install(:b, Layout { f: none, rest: :empty_folder }),
+    :remove(:a),
+    :remove(:b),
+    :save(:deep),
+    :save_version(:d, :link_to_folder),
+    :make_folder(:d),
+    :make_folder(:e),
+    :delete(:d),
+    :accept(:d),
+  ])
+}

@@ -206,3 +206,17 @@ fn why_folder_stays(path: Str, before: State, after: State) -> Wordings? {
   names = paths.filter_map(below => below.strip_prefix("{path}/")).filter(name => not name.has('/'))
   ["kept {path}/: it still holds {names.sorted().join(", ")}"]
 }
+
+// Equal states have equal keys, whatever order their parts were added in.
+pub fn State.key(self) -> Text {
+  parts = [
+    @tree.map((path, item) => "{path} {item}"),
+    @model.bundles.map((name, tree) => "{name} {tree}"),
+    @model.copies.map((at, original) => "{at} {original}"),
+    @model.lookalikes.keys(),
+    @model.created.keys(),
+    @model.written.keys(),
+  ]
+
+  "{parts.map(part => part.sorted())}"
+}
