@@ -1,0 +1,107 @@
+// Two failures in a row: a change is killed, and then the power fails while it's being recovered.
+import io
+import sockets
+import system { FakeDisk, FakeLog }
+import ./changes
+import ./disk
+import ./ownership { Request }
+
+with Signals = sockets.FakeSignals.new(), Log = FakeLog.new()
+
+// The upgrade takes every kind of step, since `x` turns into a folder and `y` into a file.
+const staged_files: List<Text> = ["v1/tool", "v1/x", "v1/y/f", "v2/tool", "v2/x/f", "v2/y"]
+
+fn staged_disk() -> FakeDisk {
+  var machine = FakeDisk.new()
+  machine.folders["top"] = true
+  for path in staged_files { machine.write_file(path, path) }
+  machine
+}
+
+// Installs that version of the bundle, or removes the bundle if there's none.
+fn change_to(edit machine: FakeDisk, version: Str?) {
+  with Fs, Disk, FileInfo, FileControl = edit machine {
+    var request = Request {}, sources = Map<Text, io.Folder>()
+    if version is some(folder) {
+      sources["a"] = io.Folder.open_to_read("./{folder}")
+      request.incoming["a"] = disk.read_bundle(sources["a"])
+    } else {
+      request.leaving.add("a")
+    }
+
+    _ = changes.change("top", request, sources)
+  }
+}
+
+fn recover(edit machine: FakeDisk) {
+  with Fs, Disk, FileInfo, FileControl = edit machine { changes.recover("top") }
+}
+
+// Everything in the shared folder, including the receipts and the rest of .lodge.
+fn contents(edit machine: FakeDisk) -> List<Text> {
+  with Fs, Disk, FileInfo, FileControl = edit machine {
+    top = io.Folder.open_to_read("top")
+    top.walk(_ => true).map(entry => {
+      if entry.stat.kind is :folder {
+        copy entry.name
+      } else {
+        "{entry.name}={top.read_text(entry.name)}"
+      }
+    })
+  }
+}
+
+// Passes `visit` the disk that a kill would leave before each of the writes that `work` makes.
+fn kill_at_each_write<E>(
+  start: FakeDisk,
+  work: fn(edit FakeDisk) fails E,
+  visit: fn(FakeDisk) fails E,
+) {
+  var writes = 0
+  loop {
+    var machine = copy start
+    machine.snapshot_at = writes
+    work(edit machine)
+    visit(machine.at_snapshot())
+    if not machine.has_snapshot() { return }
+    writes += 1
+  }
+}
+
+fn check_two_failures(take start: FakeDisk, from: Str?, to: Str?) {
+  if from is not none { change_to(edit start, from) }
+  before = contents(edit start)
+  var finished = copy start
+  change_to(edit finished, to)
+  after = contents(edit finished)
+
+  seed = each(0..4)  // This chooses which of the unsynced writes are lost. With 0, all are.
+  kill_at_each_write(
+    start,
+    (edit machine) => change_to(edit machine, to),
+    killed => {
+      kill_at_each_write(killed, recover, cut => {
+        var machine = copy cut
+        machine.restart(seed)
+        recover(edit machine)
+        now = contents(edit machine)
+        expect now == before or now == after
+      })
+    },
+  )
+}
+
+test "an install is all or nothing, even if its recovery is cut short" {
+  check_two_failures(staged_disk(), from: none, to: "v1")
+}
+
+test "so is a removal" { check_two_failures(staged_disk(), from: "v1", to: none) }
+
+test "so is an upgrade, on any disk" {
+  set_time_limit(120s)
+  var machine = staged_disk()
+  (can_swap, can_rename_new) = each((true, true), (false, true), (false, false))
+  machine.supports_swaps = can_swap
+  machine.supports_new_renames = can_rename_new
+  check_two_failures(machine, from: "v1", to: "v2")
+}
