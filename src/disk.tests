@@ -9,7 +9,7 @@ fn sample() -> io.Folder {
   top = io.Folder.open_or_create("top")
   top.make_folders("bin")
   top.save("bin/tool", "abc")
-  file_details.set_metadata(top, "bin/tool", mode: 0o4755)
+  file_details.set_metadata(top, "bin/tool", mode: 0o7755)
   file_details.make_symlink_below(top, "link", "bin")
   top
 }
@@ -17,7 +17,7 @@ fn sample() -> io.Folder {
 test "a look tells contents and modes apart, and follows no link" {
   top = sample()
   expect look(top, "bin") == :folder
-  expect look(top, "bin/tool") == :file(:regular(sha256_of_abc, 0o4755))
+  expect look(top, "bin/tool") == :file(:regular(sha256_of_abc, 0o7755))
   expect look(top, "link") == :file(:link("bin"))
   expect look(top, each("missing", "link/tool", "bin/tool/below")) == :nothing
 }
@@ -29,7 +29,13 @@ test "a file that can't be read is someone's, but can't be shipped" {
   expect read_bundle(top) fails io.Error { reason: :denied, .. }
 }
 
-test "a bundle has files, links and folders, and no set-user-ID bit" {
+test "a pipe is someone's, and isn't taken for an empty place" {
+  top = sample()
+  file_details.make_pipe("top/pipe", 0o600)
+  expect look(top, "pipe") == :other
+}
+
+test "a bundle has files, links and folders, and no set-ID or sticky bit" {
   bundle = read_bundle(sample())
   expect bundle.folders == ["bin"]
   expect bundle.files

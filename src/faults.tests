@@ -141,7 +141,7 @@ const touched: List<Text> = [
   "y/z/mine", "y/z/f", "x/mine", "x/f", "y/z", "y", "x", "tool", "earlier/conf",
 ]
 
-type Touch = write_in_place | save_by_rename | delete
+type Touch = write_in_place | save_by_rename | delete | rewrite_unchanged
 
 // Returns the paths that now hold someone's work. It skips those that a folder rules out.
 fn touch_everything(touch: Touch) -> List<Text> {
@@ -157,9 +157,12 @@ fn touch_everything(touch: Touch) -> List<Text> {
         :write_in_place => top.open_to_write(path).write_at(0, "mine {path}")
         :save_by_rename => top.save(path, "mine {path}")
         :delete => top.remove(path)
+        :rewrite_unchanged => if top.exists(path) {
+          top.open_to_write(path).write_at(0, top.read(path))
+        }
       }
 
-      if touch is not :delete { saved.push(path) }
+      if touch is :write_in_place | :save_by_rename { saved.push(path) }
     }
 
     saved
@@ -196,7 +199,7 @@ test "no move overwrites a file that's saved at any moment, on any disk" with sc
   (change, kind) = (each(Change.all), each(DiskKind.all))
   touch_at_each_moment(
     change,
-    each(Touch.all),
+    each(Touch.write_in_place, :save_by_rename, :delete),
     () => {
       use_disk(kind)
       change.arguments
@@ -204,6 +207,18 @@ test "no move overwrites a file that's saved at any moment, on any disk" with sc
     (outcome, saved) => {
       for path in saved { expect read_file("top/{path}") == "mine {path}" }
       expect outcome.exit_code is 0 | 1
+    },
+  )
+}
+
+test "a file that's written again unchanged, at any moment, isn't taken for edited" with scenarios {
+  touch_at_each_moment(
+    :upgrade,
+    :rewrite_unchanged,
+    () => Change.upgrade.arguments,
+    (outcome, _) => {
+      expect outcome.exit_code is 0 | 1
+      expect tree() == tree_after(if outcome.exit_code == 0 { :upgrade } else { :install })
     },
   )
 }
@@ -243,13 +258,13 @@ test "an undo loses no file that's saved at any moment of it" with scenarios {
   )
 }
 
-test "Ctrl-C at any moment leaves a whole version, even before a recovery" with scenarios {
+test "a signal at any moment leaves a whole version, even before a recovery" with scenarios {
   delay = each(0..150) * 4ms
   with_bundles(:upgrade, () => {
     before = tree()
     process = start_command(Change.upgrade.arguments)
     scenarios.wait(delay)
-    if process.exit_code() is none { process.signal(:int) }
+    if process.exit_code() is none { process.signal(each(:int, :term, :hup)) }
     expect process.wait_for_exit(1m) is not none
     expect tree() == before or tree() == tree_after(:upgrade)
   })

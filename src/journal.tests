@@ -71,6 +71,17 @@ test "an edit that reaches a file in its slot is rescued" {
   expect top.read_text(".lodge/rescued/2") == "2 and mine"
 }
 
+test "so is one that was moved aside on a disk that can't swap, if its path is saved again" {
+  top = with_version_1()
+  planned = plan_version(top, "2")
+  top.save("conf", "mine")
+  expect carry_out(top, planned, sources()) fails disk.Disturbed { .. }
+  top.rename("conf", moves.spare_slot(slot(1)))
+  top.save("conf", "mine again")
+  settle(top)
+  expect top.read_text("conf") == "mine again" and top.read_text(".lodge/rescued/1") == "mine"
+}
+
 test "what someone puts in the work folder isn't cleared away with it" {
   top = with_version_1()
   carry_out(top, plan_version(top, "2"), sources())

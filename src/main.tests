@@ -115,6 +115,9 @@ test "list and show say what's installed, and how it stands" with scenarios {
       "lib/new: not put there by lodge",
     ]
     expect run_command("show top c") == refusal("c isn't installed")
+
+    main_host().run_function(() => io.remove_tree("top/bin"))
+    expect lodge("show top b") == ["bin/: missing", "bin/b: missing"]
   })
 }
 
@@ -173,6 +176,18 @@ test "someone's file at the name of .lodge, or of its mark, is left alone" with 
   })
 }
 
+test "a link at the name of .lodge isn't followed" with scenarios {
+  with_tool(() => {
+    stage("top", ["mine/work/0=mine", "mine/work.made-by-lodge="])
+    main_host().run_function(
+      () => file_details.make_symlink_below(io.Folder.open_to_edit("top"), ".lodge", "mine")
+    )
+    before = whole_tree()
+    expect run_command(each("install top -b a v1", "recover top")).exit_code == 3
+    expect whole_tree() == before
+  })
+}
+
 test "a bundle can't ship those names" with scenarios {
   name = each(".lodge", ".lodge.made-by-lodge")
   with_tool(() => {
@@ -227,6 +242,18 @@ test "a step that isn't permitted is named, undone, and no obstacle to later cha
 
     stage("b", ["bin/b=1"])
     expect lodge("install top -b b b") == ["added bin/b", "b: installed"]
+  })
+}
+
+test "a disk that can't keep a file's mode gets no part of the bundle" with scenarios {
+  with_tool(() => {
+    main_host().edit_disk(disk => { disk.fixed_mode = 0o777 })
+    expect run_command("install top -b a v1") == CommandResult {
+      exit_code: 3,
+      stderr: "lodge: v1/bin/tool changed as it was copied, or its mode can't be kept\n",
+    }
+
+    expect whole_tree().is_empty()
   })
 }
 

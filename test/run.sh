@@ -38,6 +38,9 @@ ln -sfn ../etc v2/bin/alias
 diff -r --no-dereference -x .lodge v1 top
 test "$(stat -c %a top/bin/tool)" = 755
 
+# New folders do get the umask's permissions.
+test "$(stat -c %a top/bin)" = 700
+
 # A file that's open for writing stops the change, and the steps before it are undone.
 expect_exit 1 install top -b a v2 3>> top/etc/conf
 expect_text err 'etc/conf has just changed, or is open for writing'
