@@ -71,18 +71,44 @@ pub fn carry_out(shared: io.Folder, plan: Plan, sources: Map<Text, io.Folder>) {
     any io.Folder.save(_, path, _, _, _) returned _ { path == journal_file }
   }
 
+  // The new receipts don't replace the old until all of this plan's steps have been taken.
+  claim before take_steps(_, steps) { steps == plan.steps }
+  claim before commit(_) { take_steps returned _ }
+  claim if succeeds { commit returned _ }
+
   prepare(shared, plan, sources)
 
   // Stopping now would leave people with half an upgrade until the next run, and the end is near.
   sockets.ignore_signals([:int, :term, :hup], () => {
-    for wave in waves(plan.steps) {
-      for index in wave { moves.take_step(shared, plan.steps[index], slot(index)) }
-      sync_wave(shared, plan.steps, wave)
-    }
-
-    shared.rename(new_receipts_file, receipts_file)
+    take_steps(shared, plan.steps)
+    commit(shared)
   })
 }
+
+fn take_steps(shared: io.Folder, steps: [Step]) {
+  // Each step is taken once, and in order, as the claims about a plan assume.
+  claim before moves.take_step(_, step, _) { steps.get(moves.take_step.calls.size) == step }
+  claim if succeeds {
+    moves.take_step.calls.size == steps.size and moves.take_step never failed
+  }
+
+  runs = waves(steps)
+  for done, wave in runs {
+    invariant moves.take_step.calls.size == joined(runs[..done]).size
+
+    prove joined(runs) == joined(runs[..done]) + wave + joined(runs[done + 1..])
+    for at, index in wave {
+      invariant moves.take_step.calls.size == joined(runs[..done]).size + at
+
+      prove index == joined(runs)[joined(runs[..done]).size + at]
+      moves.take_step(shared, steps[index], slot(index))
+    }
+
+    sync_wave(shared, steps, wave)
+  }
+}
+
+fn commit(shared: io.Folder) { shared.rename(new_receipts_file, receipts_file) }
 
 fn prepare(shared: io.Folder, plan: Plan, sources: Map<Text, io.Folder>) {
   claim before marks.save(_, _) {
@@ -109,9 +135,13 @@ fn prepare(shared: io.Folder, plan: Plan, sources: Map<Text, io.Folder>) {
 
 fn slot(index: Int) -> Text { "{work}/{index}" }
 
+spec fn joined(runs: [List<Int>]) -> [Int] { runs.flat_map(run => run) }
+
 // Groups the steps' indexes into runs in which no step depends on another. A power cut can keep any
 // of the moves that weren't synced, so each run is synced before the next begins.
 fn waves(steps: [Step]) -> List<List<Int>> {
+  claim joined(result) == range_list(0, steps.size)
+
   indexes = List.filled_by(steps.size, index => index)
   indexes.chunks_by(index => wave_key(steps[index])).map(wave => copy wave)
 }
@@ -130,6 +160,11 @@ fn sync_wave(shared: io.Folder, steps: [Step], wave: [Int]) {
 // Undoes a change that wasn't committed, and clears away what any change has left. It's safe to
 // interrupt and repeat. The caller holds the lock.
 pub fn settle(shared: io.Folder) {
+  // The files that a change moved out aren't deleted until they've been searched for edits.
+  claim before remove_work(_) {
+    has_journal returned false or load<Journal> returned none or rescue_edits returned _
+  }
+
   if has_journal(shared) and load<Journal>(shared, journal_file) is some(journal) {
     marks.save(shared, work_mark)  // The first version of lodge left a journal with no mark.
     if shared.exists(new_receipts_file) { undo(shared, journal.steps) }

@@ -36,7 +36,7 @@ claim before io.Folder.swap(_, from, _, _) { from.starts_with(".lodge/") }
 // A path only loses what it holds in a trade, and those two functions check it first.
 claim never uses io.Folder.swap except [moves.trade]
 claim never uses moves.move_aside except [moves.trade]
-claim never uses io.Folder.rename except [moves.move_aside, journal.carry_out]
+claim never uses io.Folder.rename except [moves.move_aside, journal.commit]
 claim never uses moves.trade except [moves.take_step, moves.undo_step]
 
 // Only the installer's own files and folders are ever written.
