@@ -202,6 +202,13 @@ pub fn plan(ledger: Ledger, request: Request, survey: Survey) -> Plan {
     }
   }
 
+  // Every file that a step writes is recorded as a bundle's own, so none can become a leftover.
+  claim if succeeds {
+    every step in result.steps {
+      step.after is not :file(_) or is_a_bundles(result.ledger, step.path, step.after)
+    }
+  }
+
   // Other bundles keep their receipts, and so does a donor for all that isn't taken from it.
   claim if succeeds {
     every path, receipt in ledger.files {
@@ -540,7 +547,7 @@ fn Planner.place_files(self, clearance: Clearance) -> Placement {
     kept.reason is :edited | :not_placed and is_someones(@ledger, @survey, kept.path)
   }
 
-  claim every path, _ in result.due { result.files.has(path) }
+  claim every path, content in result.due { is_unedited(result.files.get(path), :file(content)) }
   claim every path, _ in result.due { not @is_shipped_folder(path) }
   claim every path, file in @assignment.shipped {
     if @survey.at(path) is :nothing or @is_removable(path) {
