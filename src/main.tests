@@ -121,14 +121,76 @@ test "list and show say what's installed, and how it stands" with scenarios {
   })
 }
 
+// Runs a change after a dry run of it, which has to give the same report.
+fn preview_and_run(command: Str) -> List<Text> {
+  before = (tree(), read_file("top/.lodge/receipts.json"))
+  preview = lodge("{command} --dry-run")
+  expect (tree(), read_file("top/.lodge/receipts.json")) == before
+  report = lodge(command)
+  expect preview == report + ["This was a dry run, so nothing has changed."]
+  report
+}
+
 test "a dry run prints the real run's report, and changes nothing" with scenarios {
   with_tool(() => {
     for command in ["install top -b a v1", "install top -b a v2", "remove top a"] {
-      before = (tree(), read_file("top/.lodge/receipts.json"))
-      preview = lodge("{command} --dry-run")
-      expect (tree(), read_file("top/.lodge/receipts.json")) == before
-      expect preview == lodge(command) + ["This was a dry run, so nothing has changed."]
+      _ = preview_and_run(command)
     }
+  })
+}
+
+test "each bundle's closing line speaks of that bundle alone" with scenarios {
+  with_tool(() => {
+    write_file("top/notes.txt", "ours")
+    stage("fmt1", ["bin/fmt=v1"])
+    stage("lint1", ["bin/lint=v1", "etc/lint.conf=level=1"])
+    expect preview_and_run("install top -b fmt fmt1 -b lint lint1") == [
+      "added bin/",
+      "added etc/",
+      "added bin/fmt",
+      "added bin/lint",
+      "added etc/lint.conf",
+      "fmt: installed",
+      "lint: installed",
+    ]
+
+    stage("fmt2", ["bin/fmt=v2"])
+    expect preview_and_run("install top -b fmt fmt2 -b lint lint1")
+      == ["replaced bin/fmt", "fmt: upgraded", "lint: up to date"]
+
+    stage("doc1", ["faq.txt=faq", "guide.txt=guide"])
+    expect preview_and_run("install top -b fmt fmt2 -b doc doc1")
+      == ["added faq.txt", "added guide.txt", "fmt: up to date", "doc: installed"]
+
+    write_file("top/etc/lint.conf", "level=9")
+    stage("fmt3", ["bin/fmt=v3"])
+    expect preview_and_run("install top -b lint lint1 -b fmt fmt3") == [
+      "replaced bin/fmt",
+      "kept etc/lint.conf: it has been edited",
+      "lint: up to date",
+      "fmt: upgraded",
+    ]
+
+    stage("fmt4", ["bin/fmt=v3", "bin/lint=v1"])
+    stage("lint2", ["etc/lint.conf=level=1"])
+    expect preview_and_run("install top -b fmt fmt4 -b lint lint2 -b doc doc1") == [
+      "passed bin/lint from lint to fmt",
+      "kept etc/lint.conf: it has been edited",
+      "kept bin/: fmt uses it",
+      "fmt: upgraded",
+      "lint: upgraded",
+      "doc: up to date",
+    ]
+
+    waiting = "kept etc/lint.conf: it has been edited, so the new version is etc/lint.conf.new"
+    stage("lint3", ["etc/lint.conf=level=2"])
+    expect preview_and_run("install top -b fmt fmt4 -b lint lint3")
+      == ["added etc/lint.conf.new", waiting, "fmt: up to date", "lint: upgraded"]
+
+    write_file("top/faq.txt", "our faq")
+    stage("doc2", ["guide.txt=guide"])
+    expect preview_and_run("install top -b doc doc2 -b lint lint3")
+      == [waiting, "kept faq.txt: it has been edited", "doc: upgraded", "lint: up to date"]
   })
 }
 
