@@ -64,6 +64,7 @@ type Action =
   | install_both(Name, Layout, Name, Layout)
   | take_over(Name, Layout, donor: Name)
   | upgrade(Name, Version)  // the same paths as before
+  | deploy(Name, Layout)    // along with every other installed bundle, as it is
   | remove(Name)
   | save(Spot)
   | save_version(Spot, Version)
@@ -148,7 +149,14 @@ fn History.change(edit self, order: Order) {
 
   outcome = predicted else panic("the change should have been refused")
   expect after == outcome.tree
-  check_report(printed, model.report(State { model: @model, tree: before }, order, outcome))
+  start = State { model: @model, tree: before }
+  check_report(printed, model.report(start, order, outcome))
+
+  // No change goes unreported, so a bundle on its own is only up to date if nothing at all changed.
+  if order.leaving is none {
+    expect (printed.count(": up to date\n") == order.incoming.size) == (outcome == start)
+  }
+
   @model = outcome.model
 }
 
@@ -187,6 +195,11 @@ fn History.act(edit self, action: Action) {
       }
 
       @change(Order { incoming: only(name, tree) })
+    }
+    :deploy(name, layout) => {
+      var incoming = copy @model.bundles
+      incoming[name.name] = layout.tree()
+      @change(Order { incoming })
     }
     :remove(name) => @change(Order { leaving: name.name })
     :save(spot) => @overwrite(spot, mine)
@@ -279,4 +292,28 @@ test "every history of a folder that two bundles share agrees with the model" {
     :delete(:d),
     :accept(:d),
   ])
+}
+
+test "every history of an edited file in bundles deployed together agrees with the model" {
+  check_every_history([
+    :deploy(:a, Layout { f: :one }),
+    :deploy(:a, Layout { f: :two }),
+    :deploy(:b, Layout { f: none }),
+    :deploy(:b, Layout { f: none, rest: :f_new(:two) }),
+    :save(:f),
+    :accept(:f),
+    :delete(:f),
+    :delete(:f_new),
+  ])
+}
+
+test "every history of a folder in bundles deployed together agrees with the model" {
+  var actions: List<Action> = [:make_folder(:d), :save(:in_d), :delete(:d)]
+  for name in Name.all {
+    for rest in [Shape.absent, :empty_folder] {
+      actions.push(:deploy(name, Layout { f: none, rest }))
+    }
+  }
+
+  check_every_history(actions)
 }

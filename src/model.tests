@@ -139,11 +139,30 @@ pub fn report(before: State, order: Order, after: State) -> List<Wordings> {
 
   if order.leaving is some(name) { lines.push(["{name}: removed"]) }
   for name, _ in order.incoming {
-    news = if before == after { "up to date" } else { "upgraded" }
+    news = if before.part_of(name) == after.part_of(name) { "up to date" } else { "upgraded" }
     lines.push(["{name}: {if before.model.bundles.has(name) { news } else { "installed" }}"])
   }
 
   lines
+}
+
+// Whether `path` is one of a bundle's files, a new version of one, or a folder that it ships.
+fn Model.is_part_of(self, name: Str, path: Str) -> Bool {
+  @owner(path) == name or @folder_users(path).has(name)
+}
+
+// The state with everything left out that isn't this bundle's.
+fn State.part_of(self, name: Str) -> State {
+  State {
+    tree: @tree.filter((path, _) => @model.is_part_of(name, path)),
+    model: Model {
+      bundles: @model.bundles.filter((bundle, _) => bundle == name),
+      copies: @model.copies.filter((path, _) => @model.is_part_of(name, path)),
+      lookalikes: @model.lookalikes.filter(path => @model.is_part_of(name, path)),
+      created: @model.created.filter(path => @model.is_part_of(name, path)),
+      written: @model.written.filter(path => @model.is_part_of(name, path)),
+    },
+  }
 }
 
 fn changes_at(path: Str, before: State, after: State) -> List<Text> {
