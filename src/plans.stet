@@ -28,6 +28,28 @@ pub data Plan { steps: List<Step> = [], kept: List<Kept> = [], ledger: Ledger }
 
 pub fn Plan.is_idle(self, before: Ledger) -> Bool { @steps.is_empty() and @ledger == before }
 
+// The bundles that have a step at one of their paths, or whose receipts change.
+pub fn Plan.changed_bundles(self, before: Ledger) -> Set<Text> {
+  moved = Set.of(@steps.map(step => step.path))
+  bundles_that_differ(before, @ledger, moved).union(bundles_that_differ(@ledger, before, moved))
+}
+
+// The bundles in `ledger` with a file or a folder that's `moved`, or isn't the same in `other`.
+fn bundles_that_differ(ledger: Ledger, other: Ledger, moved: Set<Text>) -> Set<Text> {
+  var differing = Set<Text>()
+  for path, receipt in ledger.files {
+    if moved.has(path) or other.files.get(path) != receipt { differing.add(receipt.bundle) }
+  }
+
+  for name, folders in ledger.bundles {
+    if folders.any(path => moved.has(path)) or other.bundles.get(name) != folders {
+      differing.add(name)
+    }
+  }
+
+  differing
+}
+
 // A bundle needs a folder at `path`, where there's something that mustn't be removed.
 pub data Blocked { path: Text, bundle: Text }
 

@@ -18,8 +18,9 @@ pub fn describe_change(before: Ledger, request: Request, plan: Plan) -> Text {
 
   lines += plan.kept.map(describe_kept)
   for name in request.leaving { lines.push("{name}: removed") }
-  outcome = if plan.is_idle(before) { "up to date" } else { "upgraded" }
+  changed = plan.changed_bundles(before)
   for name, _ in request.incoming {
+    outcome = if changed.has(name) { "upgraded" } else { "up to date" }
     lines.push("{name}: {if before.bundles.has(name) { outcome } else { "installed" }}")
   }
 
