@@ -36,6 +36,23 @@ pub fn Plan.changed_bundles(self, before: Ledger) -> Set<Text> {
 
 // The bundles in `ledger` with a file or a folder that's `moved`, or isn't the same in `other`.
 fn bundles_that_differ(ledger: Ledger, other: Ledger, moved: Set<Text>) -> Set<Text> {
+  claim every name in result {
+    (any path, receipt in ledger.files {
+      receipt.bundle == name and (moved.has(path) or other.files.get(path) != receipt)
+    })
+      or (ledger.bundles.get(name) is some(folders)
+        and (other.bundles.get(name) != folders or any path in folders { moved.has(path) }))
+  }
+
+  claim every path, receipt in ledger.files {
+    result.has(receipt.bundle) or (other.files.get(path) == receipt and not moved.has(path))
+  }
+
+  claim every name, folders in ledger.bundles {
+    result.has(name)
+      or (other.bundles.get(name) == folders and every path in folders { not moved.has(path) })
+  }
+
   var differing = Set<Text>()
   for path, receipt in ledger.files {
     if moved.has(path) or other.files.get(path) != receipt { differing.add(receipt.bundle) }
@@ -103,6 +120,10 @@ spec fn is_expendable(ledger: Ledger, request: Request, path: Str, thing: Thing)
 spec fn left_at(steps: [Step], survey: Survey, path: Str) -> Thing {
   at = steps.find_last_where(step => step.path == path) else return survey.at(path)
   steps[at].after
+}
+
+spec fn are_real_changes(steps: [Step], survey: Survey) -> Bool {
+  every step in steps { step.after != survey.at(step.path) }
 }
 
 // Whether someone has had this version of their file already, and has no copy of it waiting.
@@ -324,6 +345,9 @@ pub fn plan(ledger: Ledger, request: Request, survey: Survey) -> Plan {
     every kept in result.kept { is_true(kept, ledger, survey, result) }
   }
 
+  // No step is for nothing, so `each_bundle_is_judged_alone` applies to every plan.
+  claim if succeeds { are_real_changes(result.steps, survey) }
+
   planner = Planner { ledger, request, survey, assignment: ownership.assign(ledger, request) }
   missing = planner.missing_folders()
   prove every path, _ in missing { planner.assignment.folder_users.has(path) }
@@ -376,6 +400,40 @@ pub fn plan(ledger: Ledger, request: Request, survey: Survey) -> Plan {
     steps,
     kept: placement.kept + planner.files_left_behind(placement) + clearance.kept,
     ledger: Ledger { bundles: planner.assignment.bundles, files: placement.files, created_folders },
+  }
+}
+
+// Whether a bundle ends up with the receipts that it had, and each of its paths with what it held.
+spec fn is_left_as_it_was(name: Str, ledger: Ledger, survey: Survey, planned: Plan) -> Bool {
+  planned.ledger.bundles.get(name) == ledger.bundles.get(name)
+    and (every path in ledger.bundles.get(name) else [] {
+      left_at(planned.steps, survey, path) == survey.at(path)
+    })
+    and (every path, receipt in ledger.files {
+      if receipt.bundle == name {
+        planned.ledger.files.get(path) == receipt
+          and left_at(planned.steps, survey, path) == survey.at(path)
+      }
+    })
+    and every path, receipt in planned.ledger.files {
+      if receipt.bundle == name { ledger.files.get(path) == receipt }
+    }
+}
+
+// A bundle counts as changed exactly when something of its own is, whatever happens to the others.
+pub proof fn each_bundle_is_judged_alone(
+  name: Text,
+  ledger: Ledger,
+  survey: Survey,
+  planned: Plan,
+) {
+  require are_real_changes(planned.steps, survey)
+  claim planned.changed_bundles(ledger).has(name)
+    == not is_left_as_it_was(name, ledger, survey, planned)
+
+  moved = Set.of(planned.steps.map(step => step.path))
+  prove every path: Text {
+    moved.has(path) == (left_at(planned.steps, survey, path) != survey.at(path))
   }
 }
 
@@ -671,6 +729,7 @@ fn Planner.file_writes(self, placement: Placement, clearance: Clearance) -> List
     placement.due.get(step.path) is some(content)
       and step.after == :file(content)
       and step.before == @found(step.path, clearance)
+      and step.before != step.after
   }
 
   claim every path, content in placement.due {
