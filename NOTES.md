@@ -1,10 +1,7 @@
 # Notes
 
 ## Open questions
-- **Is a new mode an edit?** It's taken as one, so that an upgrade never opens up a settings file that someone made private. A new owner or time isn't.
-- **What if a bundle ships a file that was there before?** It's treated like an edited one: it stays, and the bundle's version goes beside it. Even if the two are identical, it's never replaced or removed later.
-- **What about a file that lodge can't read?** It counts as someone's, and a new version goes beside it. If lodge didn't write it, it might be identical, so it stays someone's until the next version, even if the `.new` file is moved over it. If lodge did write it and it later turns out to equal the new version, that's taken as accepted.
-- **Does an edited file get a copy beside it at every upgrade?** Only if the bundle's version of that file has changed. So a copy that someone merged and deleted doesn't come back until there's something new in it.
+None.
 
 ## Rules that must always hold
 1. No file belongs to two bundles at once.
@@ -16,6 +13,10 @@
 7. A change that fails or is interrupted is finished or undone, so the receipts stay true.
 
 ## Other rules
+- A new mode is an edit, so an upgrade never opens up a settings file that someone made private. A new owner or time isn't.
+- A file that was there before a bundle shipped it is treated like an edited one: it stays, and the bundle's version goes beside it. If the two are identical there's no copy, but the file is still never replaced or removed later.
+- A file that lodge can't read counts as someone's, and a new version goes beside it. If lodge didn't write it, it might be identical, so it stays someone's even if that `.new` file is moved over it, and the next version goes beside it too. If lodge did write it and it later turns out to equal the new version, that's taken as accepted.
+- An edited file only gets a copy beside it if the bundle's version of that file has changed. So a copy that someone merged and deleted doesn't come back until there's something new in it.
 - A new version goes to NAME.new, or to NAME.new.2 and so on if that's taken. It belongs to the bundle, so it's upgraded and removed with it, unless it's edited too.
 - An edit that happens to equal the next version still counts as someone's file.
 - A bundle's file that someone deleted comes back at the next install.
