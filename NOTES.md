@@ -11,6 +11,7 @@ None.
 5. Changing one bundle doesn't disturb another, unless I ask to take over its files.
 6. Removing a bundle takes away all that's its own, and tells me why anything stayed.
 7. A change that fails or is interrupted is finished or undone, so the receipts stay true.
+8. A bundle is called up to date exactly when the command changed nothing of that bundle's, whatever happened to the others.
 
 ## Other rules
 - A new mode is an edit, so an upgrade never opens up a settings file that someone made private. A new owner or time isn't.
@@ -20,6 +21,7 @@ None.
 - A new version goes to NAME.new, or to NAME.new.2 and so on if that's taken. It belongs to the bundle, so it's upgraded and removed with it, unless it's edited too.
 - An edit that happens to equal the next version still counts as someone's file.
 - A bundle's file that someone deleted comes back at the next install.
+- After someone accepts, edits or deletes a `.new` copy, the next install of its bundle says `upgraded`, even of the same version, since the receipt changes.
 - A file that stays after its bundle drops it is forgotten, and is its editor's from then on. So is a folder that stays because of what's in it.
 - A folder that lodge created goes when the last bundle that ships it does. Folders are known by path, so an empty one that someone puts in the place of a created one goes too.
 - A change is refused if a bundle needs a folder where someone has a file or a link. No link in the shared folder is followed, even to a folder.

@@ -41,6 +41,10 @@ A bundle is a name, and a staged folder of files, folders and symbolic links tha
 | `recover FOLDER` | Undoes a change that was interrupted. `install` and `remove` do that first too |
 
 - `install` and `remove` take `--dry-run`.
+- **Each `--bundle` gets a closing line,** which speaks of that bundle alone:
+  - `installed`, if it wasn't installed before.
+  - `upgraded`, if the command added, replaced or removed any of its files, `.new` copies or folders, or changed its receipt. That includes a file that passes to it or from it, an edited file that it stops shipping, and a missing file that's put back. A missing folder counts for each bundle in the command that ships it.
+  - `up to date` otherwise, even if its files are listed as kept, or an unchanged `.new` copy is still waiting.
 - **To pass a file to another bundle,** upgrade both in one command, with the file dropped from its old owner. Or install the new owner with `--take-from OLD`.
 - **To accept a new version,** move the `.new` file over your own. Later upgrades then replace it as usual.
 - **Exit codes:** 0 done, 1 refused, 2 a wrong command line, 3 a file couldn't be read or written, 4 done but the report couldn't be printed.
@@ -57,6 +61,7 @@ Every change is planned first, from the receipts, the bundles and a survey of th
 - **Folders.** No step removes a folder that isn't recorded as created, or that a bundle still ships. No folder that the survey found is newly recorded as created.
 - **Other bundles** keep their files and their receipts. So does one that's named by `--take-from`, for all that isn't taken from it.
 - **Removal.** A removed bundle leaves no receipt. Each file and folder that a bundle gives up is gone after the last step, or has passed to an incoming bundle, or is listed as kept. A file is only kept if it's someone's, and a folder only for a reason that's true.
+- **Which bundles changed.** A bundle counts as unchanged exactly when its receipts stay the same, and after the last step each of its files, `.new` copies and folders is as it was found. Turning that into its closing line is only tested.
 
 And of carrying a plan out:
 - No step is taken before the journal is saved. The steps are taken once each and in order, and the change is only committed when all of them have succeeded.
@@ -73,7 +78,7 @@ Each step checks that its path holds what the plan expects, and checks again aft
 ## What's only tested
 
 - Reading, hashing and copying files, that the survey misses nothing, and that the receipts that are saved are the plan's.
-- That a fair change is accepted, that a bundle's folders are made, the name of a `.new` file, and the words of each report, including whether a kept file was edited or was never lodge's. The files and the report of each change are compared with a plain model. That's done for random histories of three bundles, with links, modes, edits and people's own folders, and for every state that three small sets of actions can reach.
+- That a fair change is accepted, that a bundle's folders are made, the name of a `.new` file, and the words of each report, including whether a kept file was edited or was never lodge's. The files and the report of each change are compared with a plain model. That's done for random histories of three bundles, with links, modes, edits and people's own folders, and for every state that five small sets of actions can reach.
 - That a change is all or nothing, with a simulated kill, power cut or disk failure at its file operations, and with a power cut during the recovery from a kill.
 - That an edit survives at any moment of a change or an undo, on disks that can and can't swap two names, and after a crash.
 - That what someone keeps in `.lodge` is left alone.
