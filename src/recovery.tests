@@ -1,4 +1,5 @@
 // Two failures in a row: a change is killed, and then the power fails while it's being recovered.
+import file_details
 import io
 import sockets
 import system { FakeDisk, FakeLog }
@@ -104,4 +105,50 @@ test "so is an upgrade, on any disk" {
   machine.supports_swaps = can_swap
   machine.supports_new_renames = can_rename_new
   check_two_failures(machine, from: "v1", to: "v2")
+}
+
+// The disk that a kill leaves just after an upgrade has replaced `tool`.
+fn with_tool_replaced(take machine: FakeDisk) -> FakeDisk {
+  change_to(edit machine, "v1")
+  var halfway = List<FakeDisk>()
+  kill_at_each_write(
+    machine,
+    (edit running) => change_to(edit running, "v2"),
+    killed => {
+      if killed.files["top/tool"] == "v2/tool".bytes { halfway.push(copy killed) }
+    },
+  )
+
+  halfway.remove(0)
+}
+
+test "an undo waits for a new file that's open for writing, and doesn't leave it as an edit" {
+  var machine = with_tool_replaced(staged_disk())
+  with Fs, Disk, FileInfo, FileControl = edit machine {
+    writer = io.open_to_write("top/tool")
+    expect changes.recover("top") fails _
+    writer.close()
+    changes.recover("top")
+    expect io.read_text("top/tool") == "v1/tool"
+  }
+}
+
+// Makes a staged file one that only root can read, and runs as root. The fake disk doesn't enforce
+// other users' modes, so this stands for a teammate's private file too.
+fn make_private(edit machine: FakeDisk, path: Str) {
+  machine.ignores_modes = true
+  with Fs, Disk, FileInfo, FileControl = edit machine {
+    file_details.set_metadata(io.Folder.open_to_edit("."), path, mode: 0o200)
+  }
+}
+
+test "an undo waits for a user who can read the new file" {
+  var start = staged_disk()
+  make_private(edit start, "v2/tool")
+  var machine = with_tool_replaced(start)
+  machine.ignores_modes = false
+  expect recover(edit machine) fails _
+  machine.ignores_modes = true
+  recover(edit machine)
+  expect contents(edit machine).has("tool=v1/tool")
 }
