@@ -152,3 +152,52 @@ test "an undo waits for a user who can read the new file" {
   recover(edit machine)
   expect contents(edit machine).has("tool=v1/tool")
 }
+
+// What can keep a recovery from checking files that nobody has edited.
+type Hindrance = open_files | private_files(prefix: Text)
+
+fn try_to_recover(edit machine: FakeDisk, hindrance: Hindrance) {
+  machine.ignores_modes = false
+  with Fs, Disk, FileInfo, FileControl = edit machine {
+    top = io.Folder.open_to_edit("top")
+    var writers = List<io.File>()
+    for entry in top.walk(path => path != ".lodge") {
+      if hindrance is :open_files and entry.stat.kind is :file {
+        writers.push(top.open_to_write(entry.name))
+      }
+    }
+
+    changes.recover("top") catch _ {}
+    for writer in take writers { writer.close() }
+  }
+
+  machine.ignores_modes = true
+}
+
+test "a change is all or nothing, even if its first recovery can't check the files" {
+  (from, to) = each<(Str?, Str?)>((none, "v1"), ("v1", "v2"), ("v1", none))
+  hindrance =
+    each(Hindrance.open_files, :private_files("v1"), :private_files("v2"), :private_files("v"))
+  var start = staged_disk()
+  start.supports_swaps = each(true, false)
+  for path in staged_files {
+    if hindrance is :private_files(prefix) and path.starts_with(prefix) {
+      make_private(edit start, path)
+    }
+  }
+
+  if from is not none { change_to(edit start, from) }
+  var finished = copy start
+  change_to(edit finished, to)
+  whole_states = [contents(edit start), contents(edit finished)]
+  kill_at_each_write(
+    start,
+    (edit machine) => change_to(edit machine, to),
+    killed => {
+      var machine = copy killed
+      try_to_recover(edit machine, hindrance)
+      recover(edit machine)
+      expect whole_states.has(contents(edit machine))
+    },
+  )
+}
