@@ -42,6 +42,15 @@ pub fn look(folder: io.Folder, path: Str) -> Thing {
   examine(folder, path, found.kind) catch io.Error { reason: :changed | :missing, .. } { :other }
 }
 
+// Whether `path` is a file that this user may not read, and that has `thing`'s mode.
+pub fn may_hide(folder: io.Folder, path: Str, thing: Thing) -> Bool {
+  :file(:regular(_, mode)) = thing else return false
+  if stat(folder, path)?.kind != :file { return false }
+  if file_details.metadata_in(folder, path)?.mode != mode { return false }
+  _ = folder.open(path) catch io.Error { reason: :denied, .. } { return true }
+  false
+}
+
 // A file that this user may not read can't be shown to be unedited, so it counts as someone's.
 fn examine(folder: io.Folder, path: Str, kind: system.FileKind) -> Thing {
   match kind {

@@ -199,12 +199,18 @@ fn remove_work(shared: io.Folder) {
   _ = shared.remove_folder_if_empty(work)
 }
 
+// If a file can't be checked, it undoes the rest and then fails, so that a later run can finish.
 fn undo(shared: io.Folder, steps: [Step]) {
+  var unchecked: moves.Unchecked? = none
   for wave in waves(steps).reversed() {
-    for index in wave { moves.undo_step(shared, steps[index], slot(index)) }
+    for index in wave {
+      moves.undo_step(shared, steps[index], slot(index)) catch moves.Unchecked(e) { unchecked = e }
+    }
+
     sync_wave(shared, steps, wave)
   }
 
+  if unchecked is some(e) { fail e }
   shared.remove(new_receipts_file)
   Log.line("lodge: undid a change that didn't finish")
 }
@@ -217,6 +223,10 @@ fn rescue_edits(shared: io.Folder, steps: [Step]) {
       if not filled.has(held) { continue }
       if moves.is_intact(shared, held, step.before) or moves.is_intact(shared, held, step.after) {
         continue
+      }
+
+      if disk.may_hide(shared, held, step.before) or disk.may_hide(shared, held, step.after) {
+        fail moves.Unchecked { path: held }
       }
 
       if not moves.move_if_free(shared, held, step.path) { set_aside(shared, held, step.path) }

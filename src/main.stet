@@ -176,6 +176,7 @@ fn main() -> u8 {
       ownership.Conflict(conflict) => (refused, "{conflict}")
       plans.Blocked(blocked) => (refused, "{blocked}")
       disk.Disturbed(disturbed) => (refused, "{disturbed}")
+      moves.Unchecked(unchecked) => (refused, "{unchecked}")
       views.Unsettled(unsettled) => (refused, "{unsettled}")
       journal.InTheWay(in_the_way) => (refused, "{in_the_way}")
       staging.BadCopy(bad_copy) => (failed, "{bad_copy}")

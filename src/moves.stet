@@ -10,6 +10,15 @@ import ./plans { Step }
 
 pub const spare_suffix = ".spare"
 
+// Nothing shows that the file at `path` was edited, but nor is it known to be safe to move.
+pub data Unchecked { path: Text }
+
+pub Unchecked is Shown {
+  fn text(self) -> Text {
+    "{@path} is open for writing, or can't be read. Close it, or run `lodge recover` as its owner"
+  }
+}
+
 pub fn take_step(shared: io.Folder, step: Step, slot: Str) {
   claim before trade(_, _, _, moved, _) {
     moved == step.path
@@ -31,8 +40,8 @@ pub fn take_step(shared: io.Folder, step: Step, slot: Str) {
   if not is_intact(shared, slot, step.before) { fail Disturbed { path: step.path } }
 }
 
-// Reverses the step if it was taken, unless someone has changed its path since. It's safe to
-// repeat.
+// Reverses the step if it was taken, unless someone has changed its path since. Fails with
+// Unchecked if it can't tell. It's safe to repeat.
 pub fn undo_step(shared: io.Folder, step: Step, slot: Str) {
   claim before trade(_, _, _, moved, _) {
     moved == step.path
@@ -41,7 +50,16 @@ pub fn undo_step(shared: io.Folder, step: Step, slot: Str) {
 
   mend_half_trade(shared, slot, step.path)
   in_slot = disk.look(shared, slot)
-  if in_slot == step.after or not is_intact(shared, step.path, step.after) { return }
+  if in_slot == step.after { return }
+  if not is_intact(shared, step.path, step.after) {
+    is_unedited = step.after is :file(_) and disk.look(shared, step.path) == step.after
+    if is_unedited or disk.may_hide(shared, step.path, step.after) {
+      fail Unchecked { path: step.path }
+    }
+
+    return
+  }
+
   if step.after is :nothing {
     _ = move_if_free(shared, slot, step.path)
   } else {

@@ -5,6 +5,7 @@ import sockets
 import system { FakeDisk, FakeLog }
 import ./changes
 import ./disk
+import ./moves { Unchecked }
 import ./ownership { Request }
 
 with Signals = sockets.FakeSignals.new(), Log = FakeLog.new()
@@ -126,7 +127,8 @@ test "an undo waits for a new file that's open for writing, and doesn't leave it
   var machine = with_tool_replaced(staged_disk())
   with Fs, Disk, FileInfo, FileControl = edit machine {
     writer = io.open_to_write("top/tool")
-    expect changes.recover("top") fails _
+    expect changes.recover("top") fails Unchecked { path: "tool" }
+    expect io.read_text("top/x") == "v1/x"  // The rest doesn't wait.
     writer.close()
     changes.recover("top")
     expect io.read_text("top/tool") == "v1/tool"
@@ -147,7 +149,7 @@ test "an undo waits for a user who can read the new file" {
   make_private(edit start, "v2/tool")
   var machine = with_tool_replaced(start)
   machine.ignores_modes = false
-  expect recover(edit machine) fails _
+  expect recover(edit machine) fails Unchecked { path: "tool" }
   machine.ignores_modes = true
   recover(edit machine)
   expect contents(edit machine).has("tool=v1/tool")
@@ -167,7 +169,7 @@ fn try_to_recover(edit machine: FakeDisk, hindrance: Hindrance) {
       }
     }
 
-    changes.recover("top") catch _ {}
+    changes.recover("top") catch Unchecked(_) {}
     for writer in take writers { writer.close() }
   }
 
