@@ -289,3 +289,24 @@ test "two commands at once act as if one ran after the other" with scenarios {
     check_concurrent(first, second)
   })
 }
+
+// Runs a command while a program keeps writing to earlier/conf, which holds `text` of the number of
+// writes so far. Returns the exit code and the report.
+fn run_beside_writer(arguments: Str, text: fn(Int) -> Text) -> (Int, Text) {
+  process = start_command(arguments)
+  var writes = 0
+  loop {
+    main_host().edit_disk(disk => disk.write_file("top/earlier/conf", text(writes)))
+    writes += 1
+    if process.wait_for_exit(20us) is some(exit_code) { return (exit_code, process.stdout()) }
+  }
+}
+
+fn log_after(writes: Int) -> Text { "mine{"+".repeat(writes % 997)}" }
+
+test "a log that keeps changing doesn't hold up its bundle's upgrade" with scenarios {
+  with_bundles(:upgrade, () => {
+    expect run_beside_writer(Change.upgrade.arguments, log_after).0 == 0
+    expect read_file("top/tool") == "2" and read_file("top/earlier/conf.new") == "2"
+  })
+}
