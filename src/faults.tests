@@ -310,3 +310,34 @@ test "a log that keeps changing doesn't hold up its bundle's upgrade" with scena
     expect read_file("top/tool") == "2" and read_file("top/earlier/conf.new") == "2"
   })
 }
+
+test "every command treats someone's busy file just as it does a quiet one" with scenarios {
+  (change, arguments) = each<(Change, Text)>(
+    (:install, Change.install.arguments),
+    (:upgrade, Change.install.arguments),
+    (:upgrade, Change.upgrade.arguments),
+    (:upgrade, "{Change.upgrade.arguments} --dry-run"),
+    (:upgrade, "install top -b b v1 --take-from a"),
+    (:upgrade, "show top a"),
+    (:remove, Change.remove.arguments),
+  )
+
+  var outcomes = List<(Text, List<Text>)>()
+  for is_busy in [false, true] {
+    with_bundles(change, () => {
+      (exit_code, report) =
+        run_beside_writer(arguments, writes => log_after(if is_busy { writes } else { 0 }))
+      expect exit_code == 0
+      write_file("top/earlier/conf", "mine")
+      outcomes.push((report, tree()))
+    })
+  }
+
+  expect outcomes[0] == outcomes[1]
+}
+
+test "a file that keeps being written unchanged isn't taken for edited" with scenarios {
+  with_bundles(:upgrade, () => {
+    expect run_beside_writer(Change.install.arguments, _ => "1") == (0, "a: up to date\n")
+  })
+}
