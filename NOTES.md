@@ -17,6 +17,7 @@ None.
 - A new mode is an edit, so an upgrade never opens up a settings file that someone made private. A new owner or time isn't.
 - A file that was there before a bundle shipped it is treated like an edited one: it stays, and the bundle's version goes beside it. If the two are identical there's no copy, but the file is still never replaced or removed later.
 - A file that lodge can't read counts as someone's, and a new version goes beside it. If lodge didn't write it, it might be identical, so it stays someone's even if that `.new` file is moved over it, and the next version goes beside it too. If lodge did write it and it later turns out to equal the new version, that's taken as accepted.
+- A file whose contents keep changing as lodge reads it, such as a log, counts as one that it can't read, and doesn't hold up the change.
 - An edited file only gets a copy beside it if the bundle's version of that file has changed. So a copy that someone merged and deleted doesn't come back until there's something new in it.
 - A new version goes to NAME.new, or to NAME.new.2 and so on if that's taken. It belongs to the bundle, so it's upgraded and removed with it, unless it's edited too.
 - An edit that happens to equal the next version still counts as someone's file.

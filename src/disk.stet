@@ -69,8 +69,12 @@ fn read_link(folder: io.Folder, path: Str) -> Content {
 
 fn read_regular(folder: io.Folder, path: Str, mode_mask: Mode = 0o7777) -> Content {
   file = folder.open(path)
+  file.fail_if_changed(() => content_of(file, mode_mask))
+}
+
+fn content_of(file: io.File, mode_mask: Mode = 0o7777) -> Content {
   var hash = Sha256.new()
-  file.fail_if_changed(() => file.read_with(chunk => hash.add(chunk)))
+  file.read_with(chunk => hash.add(chunk))
   :regular(codec.hex(hash.digest()), file_details.metadata_of(file).mode & mode_mask)
 }
 
@@ -127,9 +131,19 @@ pub fn survey(shared: io.Folder, ledger: Ledger, request: Request) -> Survey {
   found
 }
 
-// Taking a file that was only touched for an edited one would keep it from later upgrades.
 fn survey_path(shared: io.Folder, path: Str, kind: system.FileKind) -> Thing {
-  examine(shared, path, kind) catch io.Error { reason: :changed | :missing, .. } {
+  {
+    examine(shared, path, kind) catch io.Error { reason: :changed, .. } {
+      examine_busy(shared.open(path))
+    }
+  } catch io.Error { reason: :missing, .. } {
     fail Disturbed { path }
   }
+}
+
+// A log may never hold still, so this goes by whether two more readings agree. Taking a file that
+// was only touched for an edited one would keep it from later upgrades.
+fn examine_busy(file: io.File) -> Thing {
+  first = content_of(file)
+  if content_of(file) == first { :file(first) } else { :other }
 }
