@@ -231,20 +231,24 @@ fn rescued_texts() -> List<Text> {
   })
 }
 
+// Returns the option for a bundle whose step isn't permitted, so that all the others are taken and
+// then undone.
+fn forbidden_last_step() -> Text {
+  stage("last", ["locked/f=1"])
+  make_folder("top/locked")
+  main_host().run_function(() => file_details.chmod("top/locked", 0o555))
+  "-b b last"
+}
+
 test "an undo loses no file that's saved at any moment of it" with scenarios {
   set_time_limit(120s)
   kind = each(DiskKind.all)
-
-  // The last step isn't permitted, so all the others are taken and then undone.
   touch_at_each_moment(
     :upgrade,
     each(Touch.write_in_place, :save_by_rename),
     () => {
       use_disk(kind)
-      stage("last", ["locked/f=1"])
-      make_folder("top/locked")
-      main_host().run_function(() => file_details.chmod("top/locked", 0o555))
-      "{Change.upgrade.arguments} -b b last"
+      "{Change.upgrade.arguments} {forbidden_last_step()}"
     },
     (outcome, saved) => {
       recovery = run_command("recover top")
@@ -339,5 +343,16 @@ test "every command treats someone's busy file just as it does a quiet one" with
 test "a file that keeps being written unchanged isn't taken for edited" with scenarios {
   with_bundles(:upgrade, () => {
     expect run_beside_writer(Change.install.arguments, _ => "1") == (0, "a: up to date\n")
+  })
+}
+
+test "Ctrl-C doesn't stop the undo of an upgrade that failed" with scenarios {
+  with_bundles(:upgrade, () => {
+    arguments = "{Change.upgrade.arguments} {forbidden_last_step()}"
+    before = tree()
+    process = start_command(arguments)
+    while read_file("top/tool") != "2" { scenarios.wait(1ms) }
+    while process.wait_for_exit(1ms) is none { process.signal(:int) }
+    expect tree() == before
   })
 }
