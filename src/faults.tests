@@ -356,3 +356,30 @@ test "Ctrl-C doesn't stop the undo of an upgrade that failed" with scenarios {
     expect tree() == before
   })
 }
+
+test "no change that fails is left halfway, whenever signals start to arrive" with scenarios {
+  set_time_limit(120s)
+  change = each(Change.all)
+  var delay = 0ms, is_past_the_end = false
+  while not is_past_the_end {
+    with_bundles(change, () => {
+      // Each change moves `tool` or `x` before it comes to this folder.
+      stage("v1", ["z/f=1"])
+      stage("v2", ["z/f=2"])
+      make_folder("top/z")
+      if change.starts_installed { _ = lodge(Change.install.arguments) }
+      main_host().run_function(() => file_details.chmod("top/z", 0o555))
+
+      before = tree()
+      process = start_command(change.arguments)
+      is_past_the_end = process.wait_for_exit(delay) is not none
+      while process.wait_for_exit(1ms) is none { process.signal(:term) }
+      expect process.exit_code() is some(3 | 143)
+
+      // A signal before the first move can leave lodge's own mark, for the next run to clear.
+      expect tree().filter(entry => entry != "{names.state_mark}=") == before
+    })
+
+    delay += 4ms
+  }
+}
