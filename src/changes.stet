@@ -20,22 +20,6 @@ pub fn change(folder: Path, request: Request, sources: Map<Text, io.Folder>) -> 
 
   ledger = journal.load_ledger(shared)
   plan = plans.plan(ledger, request, disk.survey(shared, ledger, request))
-  if not plan.is_idle(ledger) { apply(shared, plan, sources) }
+  if not plan.is_idle(ledger) { journal.carry_out(shared, plan, sources) }
   reports.describe_change(ledger, request, plan)
-}
-
-fn apply(shared: io.Folder, plan: Plan, sources: Map<Text, io.Folder>) {
-  journal.carry_out(shared, plan, sources) catch e {
-    settle_or_warn(shared)
-    fail e
-  }
-
-  settle_or_warn(shared)
-}
-
-// Whether the change was made is decided by now, and a failure here mustn't hide the answer.
-fn settle_or_warn(shared: io.Folder) {
-  journal.settle(shared) catch e {
-    Log.line("lodge: couldn't clear up, so run `lodge recover`: {e}")
-  }
 }

@@ -65,7 +65,7 @@ pub fn is_unsettled(shared: io.Folder) -> Bool {
 
 fn has_journal(shared: io.Folder) -> Bool { disk.stat(shared, journal_file) is not none }
 
-// The caller holds the lock, and calls `settle` both before this and after it, even if this fails.
+// The caller holds the lock, and has called `settle`.
 pub fn carry_out(shared: io.Folder, plan: Plan, sources: Map<Text, io.Folder>) {
   claim before moves.take_step {
     any io.Folder.save(_, path, _, _, _) returned _ { path == journal_file }
@@ -76,13 +76,29 @@ pub fn carry_out(shared: io.Folder, plan: Plan, sources: Map<Text, io.Folder>) {
   claim before commit(_) { take_steps returned _ }
   claim if succeeds { commit returned _ }
 
-  prepare(shared, plan, sources)
+  settle_on_failure(shared, () => prepare(shared, plan, sources))
 
-  // Stopping now would leave people with half an upgrade until the next run, and the end is near.
-  sockets.ignore_signals([:int, :term, :hup], () => {
+  // Stopping the steps or their undo would leave people with half an upgrade until the next run.
+  sockets.ignore_signals([:int, :term, :hup], () => settle_on_failure(shared, () => {
     take_steps(shared, plan.steps)
     commit(shared)
-  })
+  }))
+
+  settle_or_warn(shared)
+}
+
+fn settle_on_failure<E>(shared: io.Folder, attempt: fn() fails E) {
+  attempt() catch e {
+    settle_or_warn(shared)
+    fail e
+  }
+}
+
+// Whether the change was made is decided by now, and a failure here mustn't hide the answer.
+fn settle_or_warn(shared: io.Folder) {
+  settle(shared) catch e {
+    Log.line("lodge: couldn't clear up, so run `lodge recover`: {e}")
+  }
 }
 
 fn take_steps(shared: io.Folder, steps: [Step]) {

@@ -18,10 +18,16 @@ fn plan_version(top: io.Folder, text: Str) -> Plan {
   plans.plan(ledger, request, disk.survey(top, ledger, request))
 }
 
+// Carries out a plan as a run would that was killed just before it settled.
+fn stop_before_settling(top: io.Folder, planned: Plan) {
+  prepare(top, planned, sources())
+  take_steps(top, planned.steps)
+  commit(top)
+}
+
 fn with_version_1() -> io.Folder {
   top = io.Folder.open_or_create("top")
   carry_out(top, plan_version(top, "1"), sources())
-  settle(top)
   top
 }
 
@@ -29,7 +35,6 @@ test "a plan is carried out, and leaves only the receipts and their folder's mar
   top = with_version_1()
   planned = plan_version(top, "2")
   carry_out(top, planned, sources())
-  settle(top)
   expect top.read_text("bin/tool") == "2" and load_ledger(top) == planned.ledger
   expect top.list_names(".lodge") == ["made-by-lodge", "receipts.json"]
 }
@@ -39,7 +44,7 @@ test "an edit after the plan undoes the steps that were taken" {
   before = load_ledger(top)
   planned = plan_version(top, "2")
   top.save("conf", "mine")
-  expect carry_out(top, planned, sources()) fails disk.Disturbed { path: "conf" }
+  expect stop_before_settling(top, planned) fails disk.Disturbed { path: "conf" }
   expect top.read_text("bin/tool") == "2"
   settle(top)
   expect top.read_text("bin/tool") == "1" and top.read_text("conf") == "mine"
@@ -51,20 +56,19 @@ test "a staged file that changes after the plan isn't installed" {
   planned = plan_version(top, "1")
   io.save("stage/conf", "half built")
   expect carry_out(top, planned, sources()) fails staging.BadCopy { source: "stage/conf" }
-  settle(top)
   expect top.list_names().is_empty()
 }
 
 test "an edit that reaches a file in its slot is rescued" {
   top = with_version_1()
   file_details.make_hard_link("top/conf", "other-name")
-  carry_out(top, plan_version(top, "2"), sources())
+  stop_before_settling(top, plan_version(top, "2"))
   file_details.append("other-name", " and mine", 0o644)
   settle(top)
   expect top.read_text(".lodge/rescued/1") == "1 and mine"
 
   file_details.make_hard_link("top/conf", "third-name")
-  carry_out(top, plan_version(top, "3"), sources())
+  stop_before_settling(top, plan_version(top, "3"))
   file_details.append("third-name", " and mine", 0o644)
   settle(top)
   expect top.read_text(".lodge/rescued/1") == "1 and mine"
@@ -75,7 +79,7 @@ test "so is one that was moved aside on a disk that can't swap, if its path is s
   top = with_version_1()
   planned = plan_version(top, "2")
   top.save("conf", "mine")
-  expect carry_out(top, planned, sources()) fails disk.Disturbed { .. }
+  expect stop_before_settling(top, planned) fails disk.Disturbed { .. }
   top.rename("conf", moves.spare_slot(slot(1)))
   top.save("conf", "mine again")
   settle(top)
@@ -84,7 +88,7 @@ test "so is one that was moved aside on a disk that can't swap, if its path is s
 
 test "what someone puts in the work folder isn't cleared away with it" {
   top = with_version_1()
-  carry_out(top, plan_version(top, "2"), sources())
+  stop_before_settling(top, plan_version(top, "2"))
   top.make_folders("{work}/9")
   for name in ["notes", "9/mine"] { top.save("{work}/{name}", "mine") }
   settle(top)
@@ -96,7 +100,7 @@ test "a change that the first version of lodge left unfinished is undone" {
   top = with_version_1()
   planned = plan_version(top, "2")
   top.save("conf", "mine")
-  expect carry_out(top, planned, sources()) fails disk.Disturbed { .. }
+  expect stop_before_settling(top, planned) fails disk.Disturbed { .. }
   top.remove(work_mark)
   expect is_unsettled(top)
   settle(top)
