@@ -1,6 +1,6 @@
 import file_details
 import sockets
-import system { FakeDisk }
+import system { FakeDisk, FakeLog }
 import ./ownership { Request }
 
 with Fs, Disk, FileInfo, FileControl = FakeDisk.new()
@@ -111,4 +111,15 @@ test "damaged receipts are an error, and aren't taken for none" {
   top = with_version_1()
   top.save(receipts_file, each("", "[]", `{"from_a_later_version":1}`))
   expect load_ledger(top) fails Damaged { .. }
+}
+
+test "a removed file that comes back with a late edit is explained" with Log = FakeLog.new() {
+  top = with_version_1()
+  file_details.make_hard_link("top/conf", "other-name")
+  (ledger, request) = (load_ledger(top), Request { leaving: Set.of(["a"]) })
+  stop_before_settling(top, plans.plan(ledger, request, disk.survey(top, ledger, request)))
+  file_details.append("other-name", " and mine", 0o644)
+  settle(top)
+  expect top.read_text("conf") == "1 and mine"
+  expect Log.lines == ["lodge: conf was edited as it was being moved, so it has been put back"]
 }
