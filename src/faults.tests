@@ -383,3 +383,31 @@ test "no change that fails is left halfway, whenever signals start to arrive" wi
     delay += 4ms
   }
 }
+
+test "an edit that reaches a file wherever it is, at any moment, is never kept in silence"
+    with scenarios {
+  set_time_limit(120s)
+  change = each(Change.upgrade, :remove)
+  var operation = 1, is_past_the_end = false
+  while not is_past_the_end {
+    with_bundles(change, () => {
+      // A second name reaches the file even in its slot, as another user's open file does.
+      main_host().run_function(() => file_details.make_hard_link("top/tool", "alias"))
+      (outcome, edited) = sim.pause_at_file_operation(
+        operation,
+        1m,
+        () => run_command(change.arguments),
+        _ => main_host().run_function(() => file_details.append("alias", " and mine", 0o644)),
+      )
+
+      is_past_the_end = edited is none
+      is_kept = whole_tree().any(entry => entry.ends_with("=1 and mine"))
+      is_explained = outcome.stdout.contains("kept tool: it has been edited")
+        or outcome.stderr.contains("lodge: tool has just changed")
+        or outcome.stderr.contains("lodge: tool was edited as it was being moved")
+      expect is_kept == is_explained
+    })
+
+    operation += 1
+  }
+}
