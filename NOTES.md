@@ -27,7 +27,7 @@ None.
 - A folder that lodge created goes when the last bundle that ships it does. Folders are known by path, so an empty one that someone puts in the place of a created one goes too.
 - A change is refused if a bundle needs a folder where someone has a file or a link. No link in the shared folder is followed, even to a folder.
 - A change is undone, and exits with 1, if a file that it would replace or remove is open for writing or is edited meanwhile.
-- If an edit reaches a file in the instant that it's moved, and its path is taken, the edited file is kept in .lodge/rescued/ with a warning.
+- If an edit reaches a file in the instant that it's moved, the edited file is put back, or kept in .lodge/rescued/ if its path is taken. Either way there's a warning.
 - Files keep their staged permissions, without set-user-ID, set-group-ID or sticky bits. Owners, times, attributes and hard links aren't copied. Links keep their exact targets.
 - New folders get the umask's permissions. What's new inherits its group and default ACL from the top of the shared folder, and not from the folder that it lands in.
 - A bundle can't have a pipe, a socket or a device, or .lodge or .lodge.made-by-lodge at its top. It may be empty.

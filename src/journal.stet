@@ -245,16 +245,28 @@ fn rescue_edits(shared: io.Folder, steps: [Step]) {
         fail moves.Unchecked { path: held }
       }
 
-      if not moves.move_if_free(shared, held, step.path) { set_aside(shared, held, step.path) }
+      rescue(shared, held, step.path)
     }
   }
 }
 
-fn set_aside(shared: io.Folder, held: Str, path: Str) {
+fn rescue(shared: io.Folder, held: Str, path: Str) {
+  var message = "{path} was edited as it was being moved"
+  if moves.move_if_free(shared, held, path) {
+    message += ", so it has been put back"
+  } else {
+    message += ". That edit is now in {set_aside(shared, held)}"
+  }
+
+  Log.line("lodge: {system.unquoted_line(message)}")
+}
+
+// Returns the file's new path.
+fn set_aside(shared: io.Folder, held: Str) -> Text {
   shared.make_folders(rescued)
   var number = 1
   while shared.exists("{rescued}/{number}") { number += 1 }
-  shared.rename_new(held, "{rescued}/{number}")
-  message = "{path} was edited as it was being moved. That edit is now in {rescued}/{number}"
-  Log.line("lodge: {system.unquoted_line(message)}")
+  path = "{rescued}/{number}"
+  shared.rename_new(held, path)
+  path
 }
