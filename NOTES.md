@@ -19,7 +19,7 @@ None.
 - A file that lodge can't read counts as someone's, and a new version goes beside it. If lodge didn't write it, it might be identical, so it stays someone's even if that `.new` file is moved over it, and the next version goes beside it too. If lodge did write it and it later turns out to equal the new version, that's taken as accepted.
 - A file whose contents keep changing as lodge reads it, such as a log, counts as one that it can't read, and doesn't hold up the change.
 - An edited file only gets a copy beside it if the bundle's version of that file has changed. So a copy that someone merged and deleted doesn't come back until there's something new in it.
-- A new version goes to NAME.new, or to NAME.new.2 and so on if that's taken. It belongs to the bundle, so it's upgraded and removed with it, unless it's edited too.
+- A new version goes to NAME.new, or to NAME.new.2 and so on if that's taken. NAME is only shortened to fit in 255 bytes. It belongs to the bundle, so it's upgraded and removed with it, unless it's edited too.
 - An edit that happens to equal the next version still counts as someone's file.
 - A bundle's file that someone deleted comes back at the next install.
 - After someone accepts, edits or deletes a `.new` copy, the next install of its bundle says `upgraded`, even of the same version, since the receipt changes.

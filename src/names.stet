@@ -1,4 +1,5 @@
 // Paths below a shared folder, such as bin/tool. The empty path is that folder itself.
+import system
 
 pub const state = ".lodge"                     // the installer's own folder
 pub const state_mark = ".lodge.made-by-lodge"  // says that the installer made that folder
@@ -27,7 +28,14 @@ pub fn beside(path: Str, attempt: Int) -> Text {
 
   name = split(path).1
   suffix = if attempt == 1 { ".new" } else { ".new.{attempt}" }
-  "{path[..path.size - name.size]}{name.first_bytes(max_name_bytes - suffix.size)}{suffix}"
+  "{path[..path.size - name.size]}{shorten(name, max_name_bytes - suffix.size)}{suffix}"
+}
+
+// A byte that isn't UTF-8 takes four in a name's text, but just one on the disk.
+fn shorten(name: Str, max_bytes: Int) -> Str {
+  var start = name
+  while system.raw_name_bytes(start).size > max_bytes { start = name.first_bytes(start.size - 1) }
+  start
 }
 
 expect beside("etc/a.conf", 1) == "etc/a.conf.new"
