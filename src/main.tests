@@ -139,6 +139,14 @@ test "a dry run prints the real run's report, and changes nothing" with scenario
   })
 }
 
+test "a dry run is refused if someone has the name of the work folder" with scenarios {
+  with_tool(() => {
+    make_folder("top/.lodge/work")
+    expect run_command("install top -b a v1 --dry-run")
+      == refusal("lodge needs the name .lodge/work, so move what's there somewhere else")
+  })
+}
+
 test "each bundle's closing line speaks of that bundle alone" with scenarios {
   with_tool(() => {
     write_file("top/notes.txt", "ours")
