@@ -147,6 +147,20 @@ test "a dry run is refused if someone has the name of the work folder" with scen
   })
 }
 
+test "a dry run ends as the real run does, whatever is in the way" with scenarios {
+  path = each("lib", "etc/conf.new", ".lodge/work", ".lodge/receipts.new", ".lodge/rescued")
+  entry = "{path}{each("", "=mine", "/notes=mine")}"
+  command =
+    each("install top -b a v1", "install top -b a v2", "install top -b b v2", "remove top a")
+  with_tool(() => {
+    if each(false, true) { _ = lodge("install top -b a v1") }
+    stage("top", [entry])
+    preview = run_command("{command} --dry-run")
+    report = preview.stdout.trim_suffix("This was a dry run, so nothing has changed.\n")
+    expect run_command(command) == CommandResult { ..preview, stdout: report }
+  })
+}
+
 test "each bundle's closing line speaks of that bundle alone" with scenarios {
   with_tool(() => {
     write_file("top/notes.txt", "ours")
