@@ -132,10 +132,7 @@ fn prepare(shared: io.Folder, plan: Plan, sources: Map<Text, io.Folder>) {
       and io.Folder.exists(path: new_receipts_file) returned false
   }
 
-  for path in [work, new_receipts_file] {
-    if shared.exists(path) { fail InTheWay { path } }
-  }
-
+  check_names_are_free(shared)
   state_folder.make_if_missing(shared)
   marks.save(shared, work_mark)
   shared.make_folders(work)
@@ -147,6 +144,12 @@ fn prepare(shared: io.Folder, plan: Plan, sources: Map<Text, io.Folder>) {
   shared.stage(receipts_file, text, at: new_receipts_file, durable: false)
   shared.sync_tree(names.state)
   shared.save(journal_file, json.encode(Journal { steps: plan.steps }))
+}
+
+pub fn check_names_are_free(shared: io.Folder) {
+  for path in [work, new_receipts_file] {
+    if shared.exists(path) { fail InTheWay { path } }
+  }
 }
 
 fn slot(index: Int) -> Text { "{work}/{index}" }

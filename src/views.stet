@@ -29,6 +29,7 @@ pub fn show(folder: Path, name: Str) -> Text {
 pub fn preview(folder: Path, request: Request) -> Text {
   with_ledger(folder, (shared, ledger) => {
     plan = plans.plan(ledger, request, disk.survey(shared, ledger, request))
+    if not plan.is_idle(ledger) { journal.check_names_are_free(shared) }
     "{reports.describe_change(ledger, request, plan)}This was a dry run, so nothing has changed.\n"
   })
 }
