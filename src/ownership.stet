@@ -36,6 +36,15 @@ fn Request.ships_file(self, path: Str) -> Bool {
   @incoming.any((_, bundle) => bundle.files.has(path))
 }
 
+pub spec fn is_incoming(
+  incoming: Map<Text, Bundle>,
+  name: Str,
+  path: Str,
+  content: Content,
+) -> Bool {
+  incoming.get(name) is some(bundle) and bundle.files.get(path) == content
+}
+
 pub data Shipped { bundle: Text, content: Content }
 
 pub data Assignment {
@@ -108,7 +117,9 @@ pub fn assign(ledger: Ledger, request: Request) -> Assignment {
   }
 
   claim if succeeds {
-    every _, file in result.shipped { request.incoming.has(file.bundle) }
+    every path, file in result.shipped {
+      is_incoming(request.incoming, file.bundle, path, file.content)
+    }
   }
 
   // Every folder that's shipped has a user, and isn't any bundle's file.
@@ -162,7 +173,7 @@ fn shipped_files(incoming: Map<Text, Bundle>) -> Map<Text, Shipped> {
   }
 
   claim if succeeds {
-    every _, file in result { incoming.has(file.bundle) }
+    every path, file in result { is_incoming(incoming, file.bundle, path, file.content) }
   }
 
   var shipped = Map<Text, Shipped>()

@@ -1,7 +1,7 @@
 // Works out the steps of a change from the old receipts, the new bundles and what's there now.
 import ./contents { Content, Thing }
 import ./names
-import ./ownership { Assignment, Request, Shipped, is_given_up }
+import ./ownership { Assignment, Request, Shipped, is_given_up, is_incoming }
 import ./receipts { Ledger, Receipt, is_unedited }
 import ./verdicts
 
@@ -153,6 +153,11 @@ spec fn is_offer(beside: Str, receipt: Receipt, path: Str, bundle: Str, content:
     and receipt.content == content
 }
 
+// The path that the file at `path` has in its bundle.
+spec fn shipped_as(path: Str, receipt: Receipt) -> Text {
+  if receipt.standing is :beside(original) { original } else { path }
+}
+
 // Whether an incoming bundle has a file or a folder at `path`, by the receipts `after` the change.
 spec fn is_wanted(request: Request, after: Ledger, path: Str) -> Bool {
   (after.files.get(path) is some(receipt) and request.incoming.has(receipt.bundle))
@@ -239,10 +244,24 @@ pub fn plan(ledger: Ledger, request: Request, survey: Survey) -> Plan {
   // Each file has one receipt. It names the bundle that ships it, whether that's incoming or not.
   claim if succeeds {
     every name, bundle in request.incoming {
-      every path, _ in bundle.files {
-        result.ledger.files.get(path) is some(receipt) and receipt.bundle == name
+      every path, content in bundle.files {
+        result.ledger.files.get(path) is some(receipt)
+          and receipt.bundle == name
+          and receipt.content == content
       }
     }
+  }
+
+  // No receipt outlives its file's place in a bundle, so none can excuse a leftover.
+  claim if succeeds {
+    every path, receipt in result.ledger.files {
+      (ledger.files.get(path) == receipt and not is_given_up(request, path, receipt))
+        or is_incoming(request.incoming, receipt.bundle, shipped_as(path, receipt), receipt.content)
+    }
+  }
+
+  claim if succeeds {
+    every name, bundle in request.incoming { result.ledger.bundles.get(name) == bundle.folders }
   }
 
   // Every file that a step writes is recorded as a bundle's own, so none can become a leftover.
@@ -616,7 +635,15 @@ fn Planner.place_files(self, clearance: Clearance) -> Placement {
   claim every path, _ in result.due { @found(path, clearance) is :nothing or @is_removable(path) }
   claim every path, receipt in @assignment.retained { result.files.get(path) == receipt }
   claim every path, file in @assignment.shipped {
-    result.files.get(path) is some(receipt) and receipt.bundle == file.bundle
+    result.files.get(path) is some(receipt)
+      and receipt.bundle == file.bundle
+      and receipt.content == file.content
+  }
+
+  claim every path, receipt in result.files {
+    @assignment.retained.get(path) == receipt
+      or @assignment.shipped.get(shipped_as(path, receipt))
+        == Shipped { bundle: receipt.bundle, content: receipt.content }
   }
 
   claim every path, receipt in result.files {
@@ -650,7 +677,9 @@ fn Planner.place_files(self, clearance: Clearance) -> Placement {
     invariant every other, _ in placement.due { not @assignment.retained.has(other) }
     invariant every done, shipped in @assignment.shipped {
       _rest.has(done)
-        or (placement.files.get(done) is some(receipt) and receipt.bundle == shipped.bundle)
+        or (placement.files.get(done) is some(receipt)
+          and receipt.bundle == shipped.bundle
+          and receipt.content == shipped.content)
     }
 
     invariant every done, shipped in @assignment.shipped {
