@@ -39,6 +39,10 @@ claim never uses moves.move_aside except [moves.trade]
 claim never uses io.Folder.rename except [moves.move_aside, journal.commit]
 claim never uses moves.trade except [moves.take_step, moves.undo_step]
 
+// No command takes a step or commits a change, except under the claims of `carry_out`.
+claim never uses moves.take_step except [journal.carry_out]
+claim never uses journal.commit except [journal.carry_out]
+
 // Only the installer's own files and folders are ever written.
 claim before io.Folder.save(_, path, _, _, _) { path.starts_with(".lodge/") }
 claim before io.Folder.stage(_, _, _, at, _, _, _) { at.starts_with(".lodge/") }
@@ -136,8 +140,19 @@ fn open_sources(folder: Path, bundles: [(Name, cli.File)]) -> Map<Text, io.Folde
   sources
 }
 
+spec fn only_reads(command: Command) -> Bool {
+  match command {
+    :install(_, options) => options.dry_run
+    :remove(_, _, options) => options.dry_run
+    :list(_) | :show(_, _) => true
+    :recover(_) => false
+  }
+}
+
 // Returns what to print.
 fn run(command: Command) -> Text {
+  claim if only_reads(command) { io.Folder.open_to_edit never called }
+
   match command {
     :install(folder, options) => {
       sources = open_sources(folder.path(), options.bundles)

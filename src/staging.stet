@@ -41,6 +41,10 @@ pub fn fill_slot(
 
 // The copy is private until it has its mode, and that doesn't depend on the umask.
 fn copy_file(original: io.File, shared: io.Folder, slot: Str, mode: Mode) {
+  claim before file_details.set_metadata<io.File>(changed, _, _, _, _, _, _) {
+    io.Folder.create_new returned changed
+  }
+
   file = shared.create_new(slot, replacing: none, mode: 0o600)
   original.read_with(chunk => file.add(chunk))
   file_details.set_metadata(file, mode: mode)
