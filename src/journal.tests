@@ -123,3 +123,36 @@ test "a removed file that comes back with a late edit is explained" with Log = F
   expect top.read_text("conf") == "1 and mine"
   expect Log.lines == ["lodge: conf was edited as it was being moved, so it has been put back"]
 }
+
+// The built program left these when it was killed in a removal. Only the hashes are shortened.
+const saved_receipts: List<Text> = [
+  `{"bundles": {"a": ["d"]}, "files": {`,
+  `"d/g": {"bundle": "a", "content": {"regular": ["6b", 420]}, "standing": "placed"},`,
+  `"f": {"bundle": "a", "content": {"regular": ["6b", 420]}, "standing": "offered"},`,
+  `"f.new": {"bundle": "a", "content": {"regular": ["6b", 420]}, "standing": {"beside": "f"}},`,
+  `"l": {"bundle": "a", "content": {"link": "f"}, "standing": "placed"},`,
+  `"same": {"bundle": "a", "content": {"regular": ["6b", 420]}, "standing": "matched"}`,
+  `}, "created_folders": {"d": "a"}}`,
+]
+
+const saved_journal: List<Text> = [
+  `{"steps":[{"path":"d/g","before":{"file":{"regular":["6b",420]}},"after":"nothing"},`,
+  `{"path":"f.new","before":{"file":{"regular":["6b",420]}},"after":"nothing"},`,
+  `{"path":"l","before":{"file":{"link":"f"}},"after":"nothing"},`,
+  `{"path":"d","before":"folder","after":"nothing"}]}`,
+]
+
+test "real receipts and a real journal still mean what they did" {
+  top = io.Folder.open_or_create("top")
+  top.make_folders(work)
+  top.save(receipts_file, saved_receipts.join(""))
+  top.save(journal_file, saved_journal.join(""))
+
+  ledger = load_ledger(top)
+  var survey = plans.Survey {}
+  for path, receipt in ledger.files { survey.things[path] = :file(receipt.content) }
+  survey.things["d"] = :folder
+  survey.things["f"] = :file(:regular("mine", 0o644))
+  removal = plans.plan(ledger, Request { leaving: Set.of(["a"]) }, survey)
+  expect load<Journal>(top, journal_file) == Journal { steps: removal.steps }
+}

@@ -341,6 +341,27 @@ test "a disk that can't keep a file's mode gets no part of the bundle" with scen
   })
 }
 
+test "a change that reaches into another file system is undone" with scenarios {
+  with_tool(() => {
+    _ = lodge("install top -b a v1")
+    make_folder("top/lib")
+    main_host().edit_disk(disk => disk.mount("top/lib"))
+    before = whole_tree()
+    expect run_command("install top -b a v2").exit_code == 3
+    expect whole_tree() == before
+  })
+}
+
+test "a full disk fails a change, even a removal, and changes nothing" with scenarios {
+  with_tool(() => {
+    _ = lodge("install top -b a v1")
+    before = whole_tree()
+    main_host().edit_disk(disk => { disk.free_bytes = 0 })
+    expect run_command(each("install top -b a v2", "remove top a")).exit_code == 3
+    expect whole_tree() == before
+  })
+}
+
 test "a refusal changes nothing" with scenarios {
   with_tool(() => {
     write_file("top/lib", "mine")
