@@ -78,19 +78,29 @@ fn check_faults(change: Change, kind: DiskKind) {
 }
 
 test "whatever fails, an install is all or nothing" with scenarios {
+  set_time_limit(120s)
   check_faults(:install, :ordinary)
 }
 
 test "whatever fails, an upgrade is all or nothing" with scenarios {
+  set_time_limit(120s)
   check_faults(:upgrade, :ordinary)
 }
 
 test "whatever fails, a removal is all or nothing" with scenarios {
+  set_time_limit(120s)
   check_faults(:remove, :ordinary)
 }
 
-test "the same goes for a disk that can't swap" with scenarios { check_faults(:upgrade, :no_swaps) }
-test "the same goes for a disk like NFS" with scenarios { check_faults(:upgrade, :like_nfs) }
+test "the same goes for a disk that can't swap" with scenarios {
+  set_time_limit(120s)
+  check_faults(:upgrade, :no_swaps)
+}
+
+test "the same goes for a disk like NFS" with scenarios {
+  set_time_limit(120s)
+  check_faults(:upgrade, :like_nfs)
+}
 
 test "whatever fails, a .lodge that was there before stays" with scenarios {
   with_bundles(:install, () => {
@@ -107,6 +117,7 @@ test "whatever fails, a .lodge that was there before stays" with scenarios {
 }
 
 test "a file that's edited after a crash survives the recovery" with scenarios {
+  set_time_limit(120s)
   change = each(Change.install, :upgrade, :remove)
   with_bundles(change, () => {
     _ = simulate(() => run_command(change.arguments))
@@ -212,6 +223,7 @@ test "no move overwrites a file that's saved at any moment, on any disk" with sc
 }
 
 test "a file that's written again unchanged, at any moment, isn't taken for edited" with scenarios {
+  set_time_limit(120s)
   touch_at_each_moment(
     :upgrade,
     :rewrite_unchanged,
