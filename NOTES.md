@@ -1,7 +1,11 @@
 # Notes
 
 ## Open questions
-None.
+1. **Should a folder be known by its identity, and not just its path?** If someone moves an earlier folder to where lodge had created one, it's deleted with the bundle once it's empty, which rule 4 doesn't allow. Recording inodes would stop that, but after a copy or a restore of the shared folder, lodge's own folders would all stay behind.
+2. **Is it acceptable that another user's open file can lose a write?** Unless lodge runs as root or as the file's owner, it can't see that an unedited file is open for writing. What's written through that handle after the change is lost. The alternative is to refuse to replace or remove other users' files, so teammates couldn't upgrade each other's bundles.
+3. **Should permissions follow the staged folder, and the place where a file lands?** A staged folder of mode 700 is installed as 755 under the usual umask, which can expose what's in it. And a file takes its group and ACL from the top of the shared folder, so an upgrade drops a group that someone gave it. Keeping them could shut teammates out of those bundles.
+4. **Should a shared folder inside another be refused?** Each has its own receipts, so a bundle in each can ship the same file, and removing one can then delete the other's. Refusing means looking for .lodge in the folders above and below.
+5. **Should a removal work on a full disk?** It needs room for its journal, so it fails with 3 and changes nothing. The alternative is to keep some space in reserve.
 
 ## Rules that must always hold
 1. No file belongs to two bundles at once.
@@ -35,6 +39,6 @@ None.
 - .lodge goes with the last bundle only if lodge made it, and nothing of anyone's is in it. The empty file .lodge/made-by-lodge says that lodge did, and is beside it, as .lodge.made-by-lodge, while the folder is being made or removed. A .lodge from a version of lodge that left no such mark stays.
 - A change is refused if someone has anything at .lodge/work or .lodge/receipts.new. While lodge's own work folder is there, so is the empty file .lodge/work.made-by-lodge, and the numbered files in that folder are lodge's. Anything else that's put there stays.
 - Ctrl-C, SIGTERM and a hangup are ignored while files are being moved into place, or moved back because that failed.
-- An undo leaves a file that has been edited since the change. If an unedited one is open for writing, or this user can't read one to tell, it undoes the rest and keeps its journal. Every command then exits with 1, until that file is closed, or someone who can read it runs `recover`.
+- An undo leaves a file that has been edited since the change. If an unedited one is open for writing, or this user can't read one to tell, it undoes the rest and keeps its journal. Every command then exits with 1, until a recovery finds that file closed and readable.
 - `list`, `show` and a dry run are refused until an interrupted change has been recovered.
 - If the disk fails just as the receipts are saved, the exit code is 3 though the change may have been made. It's whole either way, and `show` tells which.

@@ -50,15 +50,15 @@ A bundle is a name, and a staged folder of files, folders and symbolic links tha
 - **Exit codes:** 0 done, 1 refused, 2 a wrong command line, 3 a file couldn't be read or written, 4 done but the report couldn't be printed.
 - **The receipts** are in `FOLDER/.lodge/receipts.json`, which goes away with the last bundle. So does `.lodge`, if lodge made it and nothing else is in it. If several people install, give them a group, a set-group-ID folder and a umask of 002.
 
-The shared folder has to be on one file system, and changed from one machine, since NFS may not share its lock. Linux only tells root and a file's owner that the file is open for writing, so a run by anyone else misses a writer that has opened an unedited file and not written yet.
+The shared folder has to be on one file system, not inside another shared folder, and changed from one machine, since NFS may not share its lock. Linux only tells root and a file's owner that the file is open for writing, so a run by anyone else misses a writer that has opened an unedited file and not written yet.
 
 ## What's proved
 
 Every change is planned first, from the receipts, the bundles and a survey of the disk. These hold for every plan, taking the survey and the receipts as true:
-- **One owner.** Each file that an incoming bundle ships is recorded as that bundle's alone, and every file that a step writes has a receipt.
+- **One owner.** Each file that an incoming bundle ships is recorded as that bundle's alone, with that version, and every file that a step writes has a receipt. The bundle has no other receipts, apart from those of its `.new` copies.
 - **Your files.** No step replaces or removes a file, unless it has just the contents and mode on its receipt. Your file is still yours by the new receipts, so the next change spares it too. A file that lodge couldn't read is spared as well, but if lodge once wrote it, and it turns out to equal the new version, it counts as the bundle's.
 - **New versions.** After the last step, a file that was missing or unedited is the new version. For any other, the new version is at its path or in the same folder, unless that version is the one shipped last time and no untouched copy of it is waiting.
-- **Folders.** No step removes a folder that isn't recorded as created, or that a bundle still ships. No folder that the survey found is newly recorded as created.
+- **Folders.** No step removes a folder that isn't recorded as created, or that a bundle still ships. No folder that the survey found is newly recorded as created. The record is of paths, so this doesn't protect an earlier folder that someone moves to a created one's path.
 - **Other bundles** keep their files and their receipts. So does one that's named by `--take-from`, for all that isn't taken from it.
 - **Removal.** A removed bundle leaves no receipt. Each file and folder that a bundle gives up is gone after the last step, or has passed to an incoming bundle, or is listed as kept. A file is only kept if it's someone's, and a folder only for a reason that's true.
 - **Which bundles changed.** A bundle counts as unchanged exactly when its receipts stay the same, and after the last step each of its files, `.new` copies and folders is as it was found. Turning that into its closing line is only tested.
@@ -67,7 +67,7 @@ And of carrying a plan out:
 - No step is taken before the journal is saved. The steps are taken once each and in order, and the change is only committed when all of them have succeeded.
 - Outside `.lodge`, a path is only moved into `.lodge`, swapped with something there, or filled by a rename that refuses to overwrite.
 - Nothing is written or deleted but `.lodge`, what's in it, and the mark `.lodge.made-by-lodge`. `.lodge` itself is only removed if it's empty and that mark was found.
-- A dry run never opens the shared folder to edit.
+- `list`, `show` and a dry run never open the shared folder to edit.
 
 Those are about the calls that lodge makes, and trust the library and Linux to do as they're asked. None of the proofs says that a fair change is accepted.
 
@@ -79,8 +79,11 @@ Each step checks that its path holds what the plan expects, and checks again aft
 
 - Reading, hashing and copying files, that the survey misses nothing, and that the receipts that are saved are the plan's.
 - That a fair change is accepted, that a bundle's folders are made, the name of a `.new` file, and the words of each report, including whether a kept file was edited or was never lodge's. The files and the report of each change are compared with a plain model. That's done for random histories of three bundles, with links, modes, edits and people's own folders, and for every state that five small sets of actions can reach.
-- That a change is all or nothing, with a simulated kill, power cut or disk failure at its file operations, and with a power cut during the recovery from a kill.
+- That a change is all or nothing, with a simulated kill, power cut or disk failure at its file operations, with a power cut during the recovery from a kill, and with a recovery that finds files open or unreadable.
 - That an edit survives at any moment of a change or an undo, on disks that can and can't swap two names, and after a crash.
 - That what someone keeps in `.lodge` is left alone.
-- That runs at the same time take turns, and that a signal doesn't stop the moves halfway.
+- That someone's file that keeps changing doesn't hold up a command, and that a dry run gives the real run's report or refusal.
+- That runs at the same time take turns, and that a signal doesn't stop a change halfway, even one that fails and is being undone.
 - The built program, on a real disk, with 10,000 files. By hand, 100,000 small files took about 8 s to install and 20 s to upgrade, in 170 MB.
+
+Use by several Unix users is only tested by way of files that can't be read, on a simulated disk.
