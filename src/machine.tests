@@ -32,9 +32,9 @@ pub fn tree() -> List<Text> {
   whole_tree().filter(entry => entry != ".lodge" and not entry.starts_with(".lodge/"))
 }
 
-pub fn whole_tree() -> List<Text> {
+pub fn whole_tree(folder: Str = "top") -> List<Text> {
   main_host().run_function(() => {
-    top = io.Folder.open_to_read("top")
+    top = io.Folder.open_to_read(".").subfolder(folder)
     top.walk(_ => true).map(entry => match entry.stat.kind {
       :folder => copy entry.name
       :link => "{entry.name}->{file_details.link_target_in(top, entry.name).utf8_lossy()}"
