@@ -1,6 +1,8 @@
 // Runs main on shared folders that are inside one another. The working folder is /here.
-import server/scenarios { run_command }
-import ./machine { lodge, stage, whole_tree }
+import file_details
+import io
+import server/scenarios { main_host, read_file, run_command }
+import ./machine { lodge, make_folder, stage, whole_tree }
 import ./main
 
 // The install and its dry run both have to name the shared folder `other`, and leave `top` alone.
@@ -52,4 +54,72 @@ test "a bundle can't bring a shared folder with it" with scenarios {
     stage("kit1", ["kit/tool=v1", "kit/.lodge/receipts.json={empty_bundle_receipts}"])
     expect_refusal("install team --bundle kit kit1", "kit1/kit", top: "team")
   })
+}
+
+// The folders that a history installs into, as they're typed and as they really are.
+table Place  | typed: Str    | real: Str {
+  outer      | "top"         | "top"
+  middle     | "top/d/"      | "top/d"
+  inner      | "top/d/d"     | "top/d/d"
+  sibling    | "top/d/../dd" | "top/dd"
+  linked_in  | "link"        | "top/d/d"
+  linked_out | "top/link"    | "outside"
+}
+
+// Each bundle has one file, so three of them can reach top/d/d/f.
+table Package | file: Str | folders: Str {
+  flat        | "f"       | ""
+  nested      | "d/f"     | "d"
+  deep        | "d/d/f"   | "d d/d"
+}
+
+type Installation = (Place, Package)
+
+// The shared folder that an install has to be refused for. `installed` has real places.
+fn obstacle(place: Place, package: Package, installed: Set<(Text, Package)>) -> Text? {
+  shared = installed.map(((folder, _)) => folder).sorted()
+  above = shared.last_where(folder => place.real.starts_with("{folder}/"))
+  if not shared.has(place.real) and above is some(folder) { return "/here/{folder}" }
+  below = try package.folders.words().first_where(path => shared.has("{place.real}/{path}"))
+  "{place.typed.trim_suffix("/")}/{below}"
+}
+
+// Installs each bundle in turn, or removes it if it's there already.
+fn check_history(history: [Installation]) {
+  scenarios.run(main.main, autostart: false, () => {
+    for place in Place.all { make_folder(place.real) }
+    for package in Package.all { stage(package.name, ["{package.file}=same"]) }
+    main_host().run_function(() => {
+      here = io.Folder.open_to_edit(".")
+      file_details.make_symlink_below(here, "link", "top/d/d")
+      file_details.make_symlink_below(here, "top/link", "../outside")
+    })
+
+    var installed = Set<(Text, Package)>()
+    for (place, package) in history {
+      install = "install {place.typed} -b {package.name} {package.name}"
+      if installed.has((place.real, package)) {
+        _ = lodge("remove {place.typed} {package.name}")
+        installed.swap_remove((place.real, package))
+      } else if obstacle(place, package, installed) is some(other) {
+        expect_refusal(install, other)
+      } else {
+        _ = lodge(install)
+        installed.add((place.real, package))
+      }
+
+      // This much has to hold even if the rule is wrong: no file has two owners, or is lost.
+      owned = installed.map(((folder, its)) => "{folder}/{its.file}")
+      expect Set.of(owned).size == owned.size and owned.all(path => read_file(path) == "same")
+    }
+  })
+}
+
+test "no two installs give one file two receipts, and all others are accepted" with scenarios {
+  check_history([(each(Place.all), each(Package.all)), (each(Place.all), each(Package.all))])
+}
+
+test "nor does any history of installs and removals" (history: List<Installation>) with scenarios {
+  set_time_limit(120s)
+  check_history(history)
 }
