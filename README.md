@@ -49,8 +49,13 @@ A bundle is a name, and a staged folder of files, folders and symbolic links tha
 - **To accept a new version,** move the `.new` file over your own. Later upgrades then replace it as usual.
 - **Exit codes:** 0 done, 1 refused, 2 a wrong command line, 3 a file couldn't be read or written, 4 done but the report couldn't be printed.
 - **The receipts** are in `FOLDER/.lodge/receipts.json`, which goes away with the last bundle. So does `.lodge`, if lodge made it and nothing else is in it. If several people install, give them a group, a set-group-ID folder and a umask of 002.
+- **Shared folders can't overlap.** A folder is shared while it has `.lodge/receipts.json`. An install or its dry run is refused, and names the other shared folder, in two cases:
+  - FOLDER isn't shared yet, and a folder above its real place is. Lodge only looks there, and a folder that it can't look in doesn't count.
+  - A bundle ships a folder that's shared, either as staged or where it would land.
 
-The shared folder has to be on one file system, not inside another shared folder, and changed from one machine, since NFS may not share its lock. Linux only tells root and a file's owner that the file is open for writing, so a run by anyone else misses a writer that has opened an unedited file and not written yet.
+  An overlap that was made by hand, by an earlier version or by simultaneous runs isn't protected, so a removal from one folder can delete the other's file.
+
+The shared folder has to be on one file system, and changed from one machine, since NFS may not share its lock. Linux only tells root and a file's owner that the file is open for writing, so a run by anyone else misses a writer that has opened an unedited file and not written yet.
 
 ## What's proved
 
@@ -68,6 +73,7 @@ And of carrying a plan out:
 - Outside `.lodge`, a path is only moved into `.lodge`, swapped with something there, or filled by a rename that refuses to overwrite.
 - Nothing is written or deleted but `.lodge`, what's in it, and the mark `.lodge.made-by-lodge`. `.lodge` itself is only removed if it's empty and that mark was found.
 - `list`, `show` and a dry run never open the shared folder to edit.
+- No change is planned, even in a dry run, until it has passed the check for other shared folders. That the check finds them is only tested.
 
 Those are about the calls that lodge makes, and trust the library and Linux to do as they're asked. None of the proofs says that a fair change is accepted.
 
@@ -81,6 +87,7 @@ Each step checks that its path holds what the plan expects, and checks again aft
 - That a fair change is accepted, that a bundle's folders are made, the name of a `.new` file, and the words of each report, including whether a kept file was edited or was never lodge's. The files and the report of each change are compared with a plain model. That's done for random histories of three bundles, with links, modes, edits and people's own folders, and for every state that five small sets of actions can reach.
 - That a change is all or nothing, with a simulated kill, power cut or disk failure at its file operations, with a power cut during the recovery from a kill, and with a recovery that finds files open or unreadable.
 - That an edit survives at any moment of a change or an undo, on disks that can and can't swap two names, and after a crash.
+- That overlapping installs are refused and others accepted, for every pair and for random histories of installs and removals in folders that are nested, side by side or reached by links.
 - That what someone keeps in `.lodge` is left alone.
 - That someone's file that keeps changing doesn't hold up a command, and that a dry run gives the real run's report or refusal.
 - That runs at the same time take turns, and that a signal doesn't stop a change halfway, even one that fails and is being undone.

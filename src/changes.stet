@@ -2,6 +2,7 @@
 import io
 import ./disk
 import ./journal
+import ./overlaps
 import ./ownership { Request }
 import ./plans { Plan }
 import ./reports
@@ -19,6 +20,7 @@ pub fn change(folder: Path, request: Request, sources: Map<Text, io.Folder>) -> 
   journal.settle(shared)
 
   ledger = journal.load_ledger(shared)
+  overlaps.check(folder, shared, ledger, request)
   plan = plans.plan(ledger, request, disk.survey(shared, ledger, request))
   if not plan.is_idle(ledger) { journal.carry_out(shared, plan, sources) }
   reports.describe_change(ledger, request, plan)

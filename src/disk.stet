@@ -11,13 +11,14 @@ import ./plans { Survey }
 import ./receipts { Ledger }
 
 // Staged software has something at `path` that can't be installed.
-pub type Unfit = special_file(path: Text) | reserved_name(path: Text)
+pub type Unfit = special_file(path: Text) | reserved_name(path: Text) | shared_folder(path: Text)
 
 pub Unfit is Shown {
   fn text(self) -> Text {
     match self {
       :special_file(path) => "{path} isn't a file, a folder or a link, so it can't be installed"
       :reserved_name(path) => "{path} can't be installed, since lodge uses that name itself"
+      :shared_folder(path) => "a bundle can't ship the shared folder {path}"
     }
   }
 }
@@ -85,6 +86,10 @@ pub fn read_bundle(staged: io.Folder) -> Bundle {
 
   var bundle = Bundle {}
   for entry in staged.walk(_ => true) {
+    if entry.name.strip_suffix("/{names.receipts}") is some(folder) {
+      fail Unfit.shared_folder(staged.name_of(folder))
+    }
+
     match entry.stat.kind {
       :folder => bundle.folders.push(entry.name)
       :link => bundle.files[entry.name] = read_link(staged, entry.name)

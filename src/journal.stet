@@ -20,8 +20,6 @@ import ./receipts { Ledger }
 import ./staging
 import ./state_folder
 
-const receipts_file = ".lodge/receipts.json"
-
 // This is beside the receipts, since a power cut can leave both names of a move between folders.
 const new_receipts_file = ".lodge/receipts.new"
 const work = ".lodge/work"
@@ -49,7 +47,7 @@ pub InTheWay is Shown {
 }
 
 pub fn load_ledger(shared: io.Folder) -> Ledger {
-  load<Ledger>(shared, receipts_file) else Ledger {}
+  load<Ledger>(shared, names.receipts) else Ledger {}
 }
 
 fn load<T: Json + Owned>(shared: io.Folder, path: Str) -> T? {
@@ -124,7 +122,7 @@ fn take_steps(shared: io.Folder, steps: [Step]) {
   }
 }
 
-fn commit(shared: io.Folder) { shared.rename(new_receipts_file, receipts_file) }
+fn commit(shared: io.Folder) { shared.rename(new_receipts_file, names.receipts) }
 
 fn prepare(shared: io.Folder, plan: Plan, sources: Map<Text, io.Folder>) {
   claim before marks.save(_, _) {
@@ -141,7 +139,7 @@ fn prepare(shared: io.Folder, plan: Plan, sources: Map<Text, io.Folder>) {
   }
 
   text = "{json.pretty(json.encode(plan.ledger))}\n"
-  shared.stage(receipts_file, text, at: new_receipts_file, durable: false)
+  shared.stage(names.receipts, text, at: new_receipts_file, durable: false)
   shared.sync_tree(names.state)
   shared.save(journal_file, json.encode(Journal { steps: plan.steps }))
 }
@@ -201,7 +199,7 @@ pub fn settle(shared: io.Folder) {
   }
 
   if shared.exists(names.state) and load_ledger(shared) == Ledger {} {
-    shared.remove(receipts_file)
+    shared.remove(names.receipts)
   }
 
   state_folder.tidy(shared)

@@ -109,7 +109,7 @@ test "a change that the first version of lodge left unfinished is undone" {
 
 test "damaged receipts are an error, and aren't taken for none" {
   top = with_version_1()
-  top.save(receipts_file, each("", "[]", `{"from_a_later_version":1}`))
+  top.save(names.receipts, each("", "[]", `{"from_a_later_version":1}`))
   expect load_ledger(top) fails Damaged { .. }
 }
 
@@ -145,7 +145,7 @@ const saved_journal: List<Text> = [
 test "real receipts and a real journal still mean what they did" {
   top = io.Folder.open_or_create("top")
   top.make_folders(work)
-  top.save(receipts_file, saved_receipts.join(""))
+  top.save(names.receipts, saved_receipts.join(""))
   top.save(journal_file, saved_journal.join(""))
 
   ledger = load_ledger(top)

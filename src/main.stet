@@ -9,6 +9,7 @@ import ./disk
 import ./journal
 import ./marks
 import ./moves
+import ./overlaps
 import ./ownership { Request }
 import ./plans
 import ./staging
@@ -42,6 +43,9 @@ claim never uses moves.trade except [moves.take_step, moves.undo_step]
 // No command takes a step or commits a change, except under the claims of `carry_out`.
 claim never uses moves.take_step except [journal.carry_out]
 claim never uses journal.commit except [journal.carry_out]
+
+// No change is planned, even in a dry run, until it has been checked against other shared folders.
+claim before plans.plan(_, planned, _) { overlaps.check(request: planned) returned _ }
 
 // Only the installer's own files and folders are ever written.
 claim before io.Folder.save(_, path, _, _, _) { path.starts_with(".lodge/") }
@@ -188,6 +192,7 @@ fn main() -> u8 {
     (exit_code, message) = match e {
       BadSource(source) => (refused, "{source}")
       disk.Unfit(unfit) => (refused, "{unfit}")
+      overlaps.Overlap(overlap) => (refused, "{overlap}")
       ownership.Conflict(conflict) => (refused, "{conflict}")
       plans.Blocked(blocked) => (refused, "{blocked}")
       disk.Disturbed(disturbed) => (refused, "{disturbed}")

@@ -123,3 +123,100 @@ test "nor does any history of installs and removals" (history: List<Installation
   set_time_limit(120s)
   check_history(history)
 }
+
+// The bundle `tool` is staged, and installed in each of `folders`.
+fn with_tool_in(folders: [Str], scene: fn()) {
+  scenarios.run(main.main, autostart: false, () => {
+    make_folder("top/d/d")
+    stage("tool", ["f=1"])
+    for folder in folders { _ = lodge("install {folder} -b tool tool") }
+    scene()
+  })
+}
+
+test "a folder above counts if lodge can look in it, whoever owns it" with scenarios {
+  with_tool_in(["top"], () => {
+    main_host().run_function(() => {
+      for path in ["top/.lodge/receipts.json", "top/.lodge"] {
+        file_details.set_metadata(io.Folder.open_to_edit("."), path, user: 1000)
+      }
+
+      file_details.chmod("top", 0o111)
+    })
+
+    expect_refusal("install top/d -b tool tool", "/here/top", top: "tool")
+  })
+}
+
+test "one that it can't look in doesn't count, or hide those above it" with scenarios {
+  with_tool_in(["top/d", "top"], () => {
+    main_host().run_function(() => file_details.chmod("top/d/.lodge", 0))
+    expect run_command("install top/d/d -b tool tool").stderr
+      == "lodge: top/d/d is inside the shared folder /here/top\n"
+    _ = lodge("remove top tool")
+    expect lodge("install top/d/d -b tool tool") == ["added f", "tool: installed"]
+  })
+}
+
+test "nor does it hide those between it and the working folder" with scenarios {
+  with_tool_in(["top"], () => {
+    main_host().run_function(() => file_details.chmod("/", 0))
+    expect_refusal("install top/d/d -b tool tool", "/here/top")
+    _ = lodge("remove top tool")
+    expect lodge("install top/d/d -b tool tool") == ["added f", "tool: installed"]
+  })
+}
+
+test "the root can be a shared folder too" with scenarios {
+  with_tool_in(["/"], () => expect_refusal("install top -b tool tool", "/"))
+}
+
+test "a bundle doesn't land in a folder whose .lodge can't be looked in" with scenarios {
+  with_tool_in(["top/d"], () => {
+    main_host().run_function(() => file_details.chmod("top/d/.lodge", 0))
+    stage("outer", ["d/f=1"])
+    expect run_command("install top -b outer outer{each("", " --dry-run")}").exit_code == 3
+    expect lodge("list top").is_empty()
+  })
+}
+
+test "a .lodge with no receipts of its own doesn't make a folder shared" with scenarios {
+  with_tool_in([], () => {
+    stage("outer", ["d/g=1", "e/.lodge/notes=1", "e/x.lodge/receipts.json=1"])
+    stage("top", ["d/elsewhere/receipts.json=1"])
+    if each<Str?>("d/.lodge", "d/.lodge=mine", none) is some(entry) {
+      stage("top", [entry])
+    } else {
+      main_host().run_function(() => {
+        file_details.make_symlink_below(io.Folder.open_to_edit("top"), "d/.lodge", "elsewhere")
+      })
+    }
+
+    _ = lodge("install top/d/d -b tool tool")
+    _ = lodge("install top -b outer outer")
+  })
+}
+
+test "other commands take no notice of an overlap, so one that's there can be removed"
+    with scenarios {
+  with_tool_in([], () => {
+    stage("outer", ["d/g=1"])
+    _ = lodge("install top -b outer outer")
+    expect lodge("list top/d").is_empty() and lodge("recover top/d").is_empty()
+    expect run_command("remove top/d tool").stderr == "lodge: tool isn't installed\n"
+
+    stage("top", ["d/.lodge/receipts.json={empty_bundle_receipts}"])
+    expect_refusal("install top -b outer outer", "top/d")
+    expect lodge("show top outer") == ["d/: not created by lodge", "d/g: as installed"]
+    expect lodge(each("remove top outer", "install top -b outer tool")).has("removed d/g")
+  })
+}
+
+test "a folder whose last removal was cut short doesn't get back in as a shared one"
+    with scenarios {
+  with_tool_in(["top"], () => {
+    stage("top", [`d/.lodge/receipts.json={}`])
+    expect run_command("install top/d -b tool tool{each("", " --dry-run")}").stderr
+      == "lodge: top/d is inside the shared folder /here/top\n"
+  })
+}

@@ -2,6 +2,7 @@
 import io
 import ./disk
 import ./journal
+import ./overlaps
 import ./ownership { Conflict, Request }
 import ./plans
 import ./receipts { Ledger }
@@ -28,6 +29,7 @@ pub fn show(folder: Path, name: Str) -> Text {
 
 pub fn preview(folder: Path, request: Request) -> Text {
   with_ledger(folder, (shared, ledger) => {
+    overlaps.check(folder, shared, ledger, request)
     plan = plans.plan(ledger, request, disk.survey(shared, ledger, request))
     if not plan.is_idle(ledger) { journal.check_names_are_free(shared) }
     "{reports.describe_change(ledger, request, plan)}This was a dry run, so nothing has changed.\n"

@@ -41,6 +41,11 @@ test "$(stat -c %a top/bin/tool)" = 755
 # New folders do get the umask's permissions.
 test "$(stat -c %a top/bin)" = 700
 
+# The real limits let lodge look above the folder that it's given, wherever a link leads.
+ln -s top/etc shortcut
+expect_exit 1 install shortcut -b b v1
+expect_text err "shortcut is inside the shared folder $(pwd -P)/top"
+
 # A file that's open for writing stops the change, and the steps before it are undone.
 expect_exit 1 install top -b a v2 3>> top/etc/conf
 expect_text err 'etc/conf has just changed, or is open for writing'
