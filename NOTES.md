@@ -3,7 +3,7 @@
 ## Open questions
 1. **Should a folder be known by its identity, and not just its path?** If someone moves an earlier folder to where lodge had created one, it's deleted with the bundle once it's empty, which rule 4 doesn't allow. Recording inodes would stop that, but after a copy or a restore of the shared folder, lodge's own folders would all stay behind.
 2. **Is it acceptable that another user's open file can lose a write?** Unless lodge runs as root or as the file's owner, it can't see that an unedited file is open for writing. What's written through that handle after the change is lost. The alternative is to refuse to replace or remove other users' files, so teammates couldn't upgrade each other's bundles.
-3. **Should permissions follow the staged folder, and the place where a file lands?** A staged folder of mode 700 is installed as 755 under the usual umask, which can expose what's in it. And a file takes its group and ACL from the top of the shared folder, so an upgrade drops a group that someone gave it. Keeping them could shut teammates out of those bundles.
+3. **Should permissions follow the place where a file lands?** A file takes its group and ACL from the top of the shared folder, so an upgrade drops a group that someone gave it. Keeping it could shut teammates out of that bundle.
 4. **Should a removal work on a full disk?** It needs room for its journal, so it fails with 3 and changes nothing. The alternative is to keep some space in reserve.
 
 ## Rules that must always hold
@@ -16,6 +16,7 @@
 7. A change that fails or is interrupted is finished or undone, so the receipts stay true.
 8. A bundle is called up to date exactly when the command changed nothing of that bundle's, whatever happened to the others.
 9. No install makes two shared folders keep receipts for the same file.
+10. A folder that lodge creates never lets the group or others read or search it unless the staged folder did.
 
 ## Other rules
 - A new mode is an edit, so an upgrade never opens up a settings file that someone made private. A new owner or time isn't.
@@ -33,7 +34,8 @@
 - A change is undone, and exits with 1, if a file that it would replace or remove is open for writing or is edited meanwhile.
 - If an edit reaches a file in the instant that it's moved, the edited file is put back, or kept in .lodge/rescued/ if its path is taken. Either way there's a warning.
 - Files keep their staged permissions, without set-user-ID, set-group-ID or sticky bits. Owners, times, attributes and hard links aren't copied. Links keep their exact targets.
-- New folders get the umask's permissions. What's new inherits its group and default ACL from the top of the shared folder, and not from the folder that it lands in.
+- A staged folder is judged by its mode alone. Its ACL, its group, and its set-ID and sticky bits aren't copied.
+- What's new inherits its group and default ACL from the top of the shared folder, and not from the folder that it lands in.
 - An install fails with 3 if a bundle would land in a folder whose .lodge can't be looked in, since that folder may be shared.
 - A link at .lodge doesn't make a folder shared. Empty receipts, which a killed removal can leave, don't let FOLDER be installed into again while a folder above it is shared.
 - A bundle can't have a pipe, a socket or a device, or .lodge or .lodge.made-by-lodge at its top. It may be empty.

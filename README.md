@@ -49,6 +49,11 @@ A bundle is a name, and a staged folder of files, folders and symbolic links tha
 - **To accept a new version,** move the `.new` file over your own. Later upgrades then replace it as usual.
 - **Exit codes:** 0 done, 1 refused, 2 a wrong command line, 3 a file couldn't be read or written, 4 done but the report couldn't be printed.
 - **The receipts** are in `FOLDER/.lodge/receipts.json`, which goes away with the last bundle. So does `.lodge`, if lodge made it and nothing else is in it. If several people install, give them a group, a set-group-ID folder and a umask of 002.
+- **A new folder is no more open than its staged one.** If the staged folder lets the group both read and search, the group gets all that the umask or a default ACL gives. Otherwise it gets only what the staged folder gives too, and the same goes for others. So with a umask of 002, 700 stays 700, 711 stays 711 and 750 becomes 770.
+  - If several bundles in a command ship the folder, it gets only what all of them allow. The mode of STAGED itself plays no part.
+  - A folder that's already there keeps its mode, whoever made it, and a folder's mode never makes a bundle `upgraded`.
+  - **A secret file still needs a private mode of its own.** Its folder may be there already, and every file passes through `.lodge`.
+  - A teammate who can't list a bundle's folder can't upgrade, remove or show that bundle, and gets exit code 3.
 - **Shared folders can't overlap.** A folder is shared while it has `.lodge/receipts.json`. An install or its dry run is refused, and names the other shared folder, in two cases:
   - FOLDER isn't shared yet, and a folder above its real place is. Lodge only looks there, and a folder that it can't look in doesn't count.
   - A bundle ships a folder that's shared, either as staged or where it would land.
@@ -64,6 +69,7 @@ Every change is planned first, from the receipts, the bundles and a survey of th
 - **Your files.** No step replaces or removes a file, unless it has just the contents and mode on its receipt. Your file is still yours by the new receipts, so the next change spares it too. A file that lodge couldn't read is spared as well, but if lodge once wrote it, and it turns out to equal the new version, it counts as the bundle's.
 - **New versions.** After the last step, a file that was missing or unedited is the new version. For any other, the new version is at its path or in the same folder, unless that version is the one shipped last time and no untouched copy of it is waiting.
 - **Folders.** No step removes a folder that isn't recorded as created, or that a bundle still ships. No folder that the survey found is newly recorded as created. The record is of paths, so this doesn't protect an earlier folder that someone moves to a created one's path.
+- **Private folders.** The mode that's planned for a new folder lets neither the group nor others read or search it, unless every bundle in the command that ships it does. Reading the staged modes, and that the folder gets all that it should, are only tested.
 - **Other bundles** keep their files and their receipts. So does one that's named by `--take-from`, for all that isn't taken from it.
 - **Removal.** A removed bundle leaves no receipt. Each file and folder that a bundle gives up is gone after the last step, or has passed to an incoming bundle, or is listed as kept. A file is only kept if it's someone's, and a folder only for a reason that's true.
 - **Which bundles changed.** A bundle counts as unchanged exactly when its receipts stay the same, and after the last step each of its files, `.new` copies and folders is as it was found. Turning that into its closing line is only tested.
@@ -72,6 +78,7 @@ And of carrying a plan out:
 - No step is taken before the journal is saved. The steps are taken once each and in order, and the change is only committed when all of them have succeeded.
 - Outside `.lodge`, a path is only moved into `.lodge`, swapped with something there, or filled by a rename that refuses to overwrite.
 - Nothing is written or deleted but `.lodge`, what's in it, and the mark `.lodge.made-by-lodge`. `.lodge` itself is only removed if it's empty and that mark was found.
+- A step's new folder is made with the mode that was planned for it.
 - `list`, `show` and a dry run never open the shared folder to edit.
 - No change is planned, even in a dry run, until it has passed the check for other shared folders. That the check finds them is only tested.
 
@@ -88,6 +95,7 @@ Each step checks that its path holds what the plan expects, and checks again aft
 - That a change is all or nothing, with a simulated kill, power cut or disk failure at its file operations, with a power cut during the recovery from a kill, and with a recovery that finds files open or unreadable.
 - That an edit survives at any moment of a change or an undo, on disks that can and can't swap two names, and after a crash.
 - That overlapping installs are refused and others accepted, for every pair and for random histories of installs and removals in folders that are nested, side by side or reached by links.
+- Each bit of a new folder's mode, for every staged mode of the group and others, and for random umasks and pairs of bundles. An inherited set-group-ID bit is tested on a real disk.
 - That what someone keeps in `.lodge` is left alone.
 - That someone's file that keeps changing doesn't hold up a command, and that a dry run gives the real run's report or refusal.
 - That runs at the same time take turns, and that a signal doesn't stop a change halfway, even one that fails and is being undone.

@@ -64,6 +64,11 @@ fn examine(folder: io.Folder, path: Str, kind: system.FileKind) -> Thing {
   }
 }
 
+fn read_mode(folder: io.Folder, path: Str) -> Mode {
+  found = file_details.metadata_in(folder, path) else fail folder.error(path, :missing)
+  found.mode
+}
+
 fn read_link(folder: io.Folder, path: Str) -> Content {
   :link(system.decode_file_name(file_details.link_target_in(folder, path)))
 }
@@ -91,7 +96,7 @@ pub fn read_bundle(staged: io.Folder) -> Bundle {
     }
 
     match entry.stat.kind {
-      :folder => bundle.folders.push(entry.name)
+      :folder => bundle.folders[entry.name] = read_mode(staged, entry.name)
       :link => bundle.files[entry.name] = read_link(staged, entry.name)
 
       // A set-user-ID bit would lend out the rights of whoever ran the installer.
@@ -115,7 +120,7 @@ pub fn survey(shared: io.Folder, ledger: Ledger, request: Request) -> Survey {
   }
 
   for _, bundle in request.incoming {
-    folders.extend(bundle.folders)
+    folders.extend(bundle.folders.keys())
     files.extend(bundle.files.keys())
   }
 

@@ -37,7 +37,7 @@ test "a pipe is someone's, and isn't taken for an empty place" {
 
 test "a bundle has files, links and folders, and no set-ID or sticky bit" {
   bundle = read_bundle(sample())
-  expect bundle.folders == ["bin"]
+  expect bundle.folders == Map.of_pairs([("bin", 0o755)])
   expect bundle.files
     == Map.of_pairs([("bin/tool", :regular(sha256_of_abc, 0o755)), ("link", :link("bin"))])
 }
@@ -51,7 +51,8 @@ test "a bundle can't have a pipe, or the installer's own folder" {
 }
 
 test "a survey doesn't go through a link, or read what the change doesn't concern" {
-  incoming = Map.of_pairs<Text, Bundle>([("a", Bundle { folders: ["bin", "link"] })])
+  folders = Map.of_pairs<Text, Mode>([("bin", 0o755), ("link", 0o755)])
+  incoming = Map.of_pairs<Text, Bundle>([("a", Bundle { folders })])
   expect survey(sample(), Ledger {}, Request { incoming }).things
     == Map.of_pairs([("bin", :folder), ("link", :other), ("bin/tool", :other)])
 }

@@ -134,9 +134,7 @@ fn prepare(shared: io.Folder, plan: Plan, sources: Map<Text, io.Folder>) {
   state_folder.make_if_missing(shared)
   marks.save(shared, work_mark)
   shared.make_folders(work)
-  for index, step in plan.steps {
-    staging.fill_slot(shared, slot(index), step, plan.ledger, sources)
-  }
+  for index, step in plan.steps { staging.fill_slot(shared, slot(index), step, plan, sources) }
 
   text = "{json.pretty(json.encode(plan.ledger))}\n"
   shared.stage(names.receipts, text, at: new_receipts_file, durable: false)

@@ -30,7 +30,7 @@ pub fn check(folder: Path, shared: io.Folder, ledger: Ledger, request: Request) 
   }
 
   for name, bundle in request.incoming {
-    for path in bundle.folders {
+    for path, _ in bundle.folders {
       if is_shared(shared, path) { fail Overlap.reaches(name, shared.name_of(path)) }
     }
   }

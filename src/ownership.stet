@@ -1,9 +1,10 @@
 // Works out which bundle owns each path after a change, from the receipts and the bundles alone.
-import ./contents { Content }
+import ./contents { Content, Mode }
 import ./receipts { Ledger, Receipt }
 
-// Staged software. `folders` has every folder in it, including those above its files.
-pub data Bundle { files: Map<Text, Content> = Map(), folders: List<Text> = [] }
+// Staged software. `folders` has every folder in it, including those above its files, and
+// its mode.
+pub data Bundle { files: Map<Text, Content> = Map(), folders: Map<Text, Mode> = Map() }
 
 pub data Request {
   incoming: Map<Text, Bundle> = Map(),  // the bundles to install or upgrade, by name
@@ -108,7 +109,7 @@ pub fn assign(ledger: Ledger, request: Request) -> Assignment {
   }
 
   claim if succeeds {
-    every name, bundle in request.incoming { result.bundles.get(name) == bundle.folders }
+    every name, bundle in request.incoming { result.bundles.get(name) == bundle.folders.keys() }
   }
 
   // A bundle that leaves has nothing afterward.
@@ -154,7 +155,7 @@ pub fn assign(ledger: Ledger, request: Request) -> Assignment {
   }
 
   var bundles = ledger.bundles.filter((name, _) => not request.replaces(name))
-  for name, bundle in request.incoming { bundles[name] = bundle.folders }
+  for name, bundle in request.incoming { bundles[name] = bundle.folders.keys() }
 
   folder_users = users_of_folders(bundles)
   for path, user in folder_users {

@@ -1,7 +1,10 @@
 const content: Content = :regular("one", 0o644)
 
-fn bundle(files: [Text], take folders: List<Text> = []) -> Bundle {
-  Bundle { files: Map.of(files, path => (path, content)), folders }
+fn bundle(files: [Text], folders: [Text] = []) -> Bundle {
+  Bundle {
+    files: Map.of(files, path => (path, content)),
+    folders: Map.of(folders, path => (path, 0o755)),
+  }
 }
 
 fn installing(take bundles: List<(Text, Bundle)>) -> Request {

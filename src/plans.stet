@@ -1,5 +1,6 @@
 // Works out the steps of a change from the old receipts, the new bundles and what's there now.
 import ./contents { Content, Thing }
+import ./folder_modes { Permissions, exposes }
 import ./names
 import ./ownership { Assignment, Request, Shipped, is_given_up, is_incoming }
 import ./receipts { Ledger, Receipt, is_unedited }
@@ -24,7 +25,12 @@ pub type Reason =
 pub data Kept { path: Text, reason: Reason, new_version_at: Text? = none }
 
 // `ledger` describes the shared folder once all the steps have been taken, in order.
-pub data Plan { steps: List<Step> = [], kept: List<Kept> = [], ledger: Ledger }
+pub data Plan {
+  steps: List<Step> = [],
+  folder_modes: Map<Text, Permissions> = Map(),  // for each folder that a step makes
+  kept: List<Kept> = [],
+  ledger: Ledger,
+}
 
 pub fn Plan.is_idle(self, before: Ledger) -> Bool { @steps.is_empty() and @ledger == before }
 
@@ -241,6 +247,17 @@ pub fn plan(ledger: Ledger, request: Request, survey: Survey) -> Plan {
     }
   }
 
+  // A new folder lets nobody read or search it whom a bundle's staged folder keeps out.
+  claim if succeeds {
+    every step in result.steps {
+      step.after is not :folder
+        or (result.folder_modes.get(step.path) is some(mode)
+          and every _, bundle in request.incoming {
+            if bundle.folders.get(step.path) is some(staged) { not exposes(mode, staged) }
+          })
+    }
+  }
+
   // Each file has one receipt. It names the bundle that ships it, whether that's incoming or not.
   claim if succeeds {
     every name, bundle in request.incoming {
@@ -261,7 +278,9 @@ pub fn plan(ledger: Ledger, request: Request, survey: Survey) -> Plan {
   }
 
   claim if succeeds {
-    every name, bundle in request.incoming { result.ledger.bundles.get(name) == bundle.folders }
+    every name, bundle in request.incoming {
+      result.ledger.bundles.get(name) == bundle.folders.keys()
+    }
   }
 
   // Every file that a step writes is recorded as a bundle's own, so none can become a leftover.
@@ -417,6 +436,7 @@ pub fn plan(ledger: Ledger, request: Request, survey: Survey) -> Plan {
 
   Plan {
     steps,
+    folder_modes: Map.of(missing.keys(), path => (path, folder_modes.allowed(request, path))),
     kept: placement.kept + planner.files_left_behind(placement) + clearance.kept,
     ledger: Ledger { bundles: planner.assignment.bundles, files: placement.files, created_folders },
   }
@@ -485,7 +505,7 @@ fn Planner.missing_folders(self) -> Map<Text, Text> {
 
   var missing = Map<Text, Text>()
   for name, bundle in @request.incoming {
-    for path in bundle.folders {
+    for path, _ in bundle.folders {
       found = @survey.at(path)
       if found is :folder or missing.has(path) { continue }
       if found is not :nothing and not @is_removable(path) { fail Blocked { path, bundle: name } }

@@ -22,15 +22,18 @@ fn World.put(edit self, path: Str, take thing: Thing) {
 }
 
 // `files` has each file's path and text.
-fn bundle(files: [(Text, Text)], take folders: List<Text> = []) -> Bundle {
-  Bundle { files: Map.of(files, ((path, text)) => (path, content(text))), folders }
+fn bundle(files: [(Text, Text)], folders: [Text] = []) -> Bundle {
+  Bundle {
+    files: Map.of(files, ((path, text)) => (path, content(text))),
+    folders: Map.of(folders, path => (path, 0o755)),
+  }
 }
 
 fn World.install(
   edit self,
   name: Str,
   files: [(Text, Text)],
-  take folders: List<Text> = [],
+  folders: [Text] = [],
 ) -> ignorable Plan {
   @change(Request { incoming: Map.of_pairs([(name, bundle(files, folders))]) })
 }

@@ -5,8 +5,7 @@ import system
 import unix { FileControl }
 import ./contents { Mode }
 import ./disk
-import ./plans { Step }
-import ./receipts { Ledger }
+import ./plans { Plan, Step }
 
 // The staged file changed after it was first read, or the shared folder's disk can't keep its mode.
 pub data BadCopy { source: Text }
@@ -17,20 +16,22 @@ pub BadCopy is Shown {
   }
 }
 
-// `sources` has each incoming bundle's folder, and `ledger` is the plan's. The caller syncs.
+// `sources` has each incoming bundle's folder. The caller syncs.
 pub fn fill_slot(
   shared: io.Folder,
   slot: Str,
   step: Step,
-  ledger: Ledger,
+  plan: Plan,
   sources: Map<Text, io.Folder>,
 ) {
+  claim before io.Folder.make_folders(_, _, mode, _) { mode == plan.folder_modes.get(step.path) }
+
   match step.after {
     :nothing | :other => {}
-    :folder => shared.make_folders(slot, durable: false)
+    :folder => shared.make_folders(slot, mode: plan.folder_modes[step.path], durable: false)
     :file(:link(target)) => make_link(shared, slot, target)
     :file(:regular(_, mode)) => {
-      receipt = ledger.files[step.path]
+      receipt = plan.ledger.files[step.path]
       source = sources[receipt.bundle]
       path = if receipt.standing is :beside(original) { original } else { step.path }
       copy_file(source.open(path), shared, slot, mode)

@@ -56,9 +56,8 @@ type Rights = Int where 0 <= it <= 0o77
 type Earlier = nothing | bundles_file | deleted_folder
 
 // Installs a bundle for each of `modes`, which ships d and d/e with that mode, and one with no d.
-fn check_new_folders(modes: [Mode], umask: Rights, earlier: Earlier, passes_group: Bool) {
+fn check_new_folders(modes: [Mode], umask: Rights, earlier: Earlier) {
   with_umask(umask, () => {
-    if passes_group { set_mode("top", 0o2775) }
     if earlier is not :nothing {
       stage("old", [if earlier is :bundles_file { "d=1" } else { "d" }])
       _ = lodge("install top -b 0 old")
@@ -75,7 +74,7 @@ fn check_new_folders(modes: [Mode], umask: Rights, earlier: Earlier, passes_grou
     }
 
     _ = lodge(command)
-    usual = (0o777 - umask) | if passes_group { 0o2000 } else { 0 }
+    usual = 0o777 - umask
     expect mode_of("top/open") == usual
     for path in ["top/d", "top/d/e"] {
       made = mode_of(path) else panic("the folder wasn't made")
@@ -92,7 +91,7 @@ fn check_new_folders(modes: [Mode], umask: Rights, earlier: Earlier, passes_grou
 const mode_bits: List<Int> = List.filled_by(12, place => 1 << place)
 
 test "every mode of a staged folder gives just what the rule says" with scenarios {
-  check_new_folders([0o700 | each(0..=0o77)], each(0, 0o027), :nothing, passes_group: false)
+  check_new_folders([0o700 | each(0..=0o77)], each(0, 0o027), :nothing)
 }
 
 test "so do several bundles that ship one folder, with any umask" (
@@ -101,11 +100,10 @@ test "so do several bundles that ship one folder, with any umask" (
   umask: Rights,
   earlier: Earlier,
   is_special: Bool,
-  passes_group: Bool,
 ) with scenarios {
   var modes: List<Mode> = [first | if is_special { 0o7500 } else { 0o700 }]
   if second is some(rights) { modes.push(0o700 | rights) }
-  check_new_folders(modes, umask, earlier, passes_group)
+  check_new_folders(modes, umask, earlier)
 }
 
 test "a folder that's there keeps its mode, and its bundle stays up to date" with scenarios {

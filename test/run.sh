@@ -38,7 +38,7 @@ ln -sfn ../etc v2/bin/alias
 diff -r --no-dereference -x .lodge v1 top
 test "$(stat -c %a top/bin/tool)" = 755
 
-# New folders do get the umask's permissions.
+# New folders are limited by the umask.
 test "$(stat -c %a top/bin)" = 700
 
 # The real limits let lodge look above the folder that it's given, wherever a link leads.
@@ -70,6 +70,13 @@ expect_exit 0 remove top a
 expect_text out 'kept bin: someone put it in place of a folder'
 diff -r --no-dereference v2/bin outside/bin
 test "$(ls -A top | tr '\n' ' ')" = "$long bin etc "
+
+# A private folder stays private, and still inherits the set-group-ID bit.
+mkdir -p team keys/500 keys/711 keys/750 keys/755
+chmod 2775 team
+for mode in 500 711 750 755; do chmod "$mode" "keys/$mode"; done
+(umask 002; expect_exit 0 install team -b keys keys)
+test "$(stat -c %a team/* | tr '\n' ' ')" = "2700 2711 2770 2775 "
 
 mkfifo v1/pipe
 expect_exit 1 install top -b a v1
