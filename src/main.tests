@@ -394,3 +394,31 @@ test "the other exit codes" with scenarios {
     expect run_command("remove top a").exit_code == 3
   })
 }
+
+// Runs a command as the owner of a file of mode 200, which stands for a teammate's private one. The
+// simulated disk doesn't enforce other users' modes.
+fn as_teammate(arguments: Str) {
+  main_host().edit_disk(disk => { disk.ignores_modes = true })
+  _ = lodge(arguments)
+  main_host().edit_disk(disk => { disk.ignores_modes = false })
+}
+
+test "a teammate's private file is kept, and isn't called edited" with scenarios {
+  with_tool(() => {
+    stage("key1", ["key=1"])
+    stage("key2", ["key=2"])
+    main_host().run_function(() => file_details.chmod("key1/key", 0o200))
+    as_teammate("install top -b a key1")
+    expect lodge("show top a") == ["key: can't be read"]
+    expect lodge("install top -b a key2") == [
+      "added key.new",
+      "kept key: lodge can't read it, so the new version is key.new",
+      "a: upgraded",
+    ]
+
+    expect lodge("remove top a --dry-run").has("kept key: lodge can't read it")
+    expect lodge("remove top a")
+      == ["removed key.new", "kept key: lodge can't read it", "a: removed"]
+    expect read_file("top/key") == "1"
+  })
+}
