@@ -2,6 +2,7 @@
 import file_details
 import sockets
 import system { FakeDisk }
+import ./views
 import ./model { Item, Model, Order, State, Tree, Wordings }
 
 with Fs, Disk, FileInfo, FileControl = FakeDisk.new()
@@ -69,14 +70,17 @@ type Action =
   | save(Spot)
   | save_version(Spot, Version)
   | make_private(Spot)
+  | make_unreadable(Spot)
   | accept(Spot)
   | make_folder(Spot)
   | delete(Spot)
 
+// Reads as root does.
 fn read_tree() -> Tree {
+  Fs.ignores_modes = true
   top = io.Folder.open_to_read("top")
   entries = top.walk(path => path != ".lodge").filter(entry => entry.name != ".lodge")
-  Map.of(
+  tree = Map.of(
     entries,
     entry => (
       entry.name,
@@ -90,6 +94,9 @@ fn read_tree() -> Tree {
       },
     ),
   )
+
+  Fs.ignores_modes = false
+  tree
 }
 
 fn put(folder: io.Folder, path: Str, item: Item) {
@@ -131,6 +138,8 @@ fn History.change(edit self, order: Order) {
   }
 
   before = read_tree()
+  start = State { model: @model, tree: before }
+  check_unreadable_files(start)
   predicted = @model.predict(before, order)
   printed = change("top", request, sources) catch e {
     expect predicted is none and e is ownership.Conflict(_) | plans.Blocked(_)
@@ -145,11 +154,14 @@ fn History.change(edit self, order: Order) {
     if item == mine or @earlier_folders.has(path) or is_a_bystanders {
       expect after.get(path) == item
     }
+
+    if item.is_unreadable() {
+      expect after.get(path) == item and not printed.contains("kept {path}: it has been edited")
+    }
   }
 
   outcome = predicted else panic("the change should have been refused")
   expect after == outcome.tree
-  start = State { model: @model, tree: before }
   check_report(printed, model.report(start, order, outcome))
 
   // No change goes unreported, so a bundle on its own is only up to date if nothing at all changed.
@@ -165,6 +177,15 @@ fn check_report(printed: Str, expected: [Wordings]) {
   closest =
     expected.map(wordings => copy (wordings.first_where(line => lines.has(line)) else wordings[0]))
   expect lines.sorted() == closest.sorted()
+}
+
+fn check_unreadable_files(state: State) {
+  for name, _ in state.model.bundles {
+    shown = views.show("top", name)
+    expected = state.unreadable_lines(name)
+    expect expected.all(line => shown.lines().has(line))
+    expect shown.count("can't be read") == expected.count(line => line.ends_with("can't be read"))
+  }
 }
 
 // Someone deletes whatever is at `spot`, and puts `item` there, if it has a folder to go in.
@@ -206,6 +227,9 @@ fn History.act(edit self, action: Action) {
     :save_version(spot, version) => @overwrite(spot, version.item())
     :make_private(spot) => if read_tree().get(spot.path) is some(:file(text, _)) {
       @overwrite(spot, :file(text, 0o600))
+    }
+    :make_unreadable(spot) => if read_tree().get(spot.path) is some(:file(text, _)) {
+      @overwrite(spot, :file(text, 0o200))
     }
     :accept(spot) => if read_tree().get("{spot.path}.new") is some(:file(_, _) | :link(_)) {
       @overwrite(spot, none)
@@ -260,6 +284,13 @@ test "every history of one file and its new version agrees with the model" {
     actions += [:save(spot), :save_version(spot, :one), :save_version(spot, :two), :delete(spot)]
   }
 
+  check_every_history(actions)
+}
+
+test "every history of a file and a new version that can't be read agrees with the model" {
+  var actions: List<Action> = [:remove(:a), :accept(:f), :save_version(:f, :one), :make_folder(:f)]
+  for version in [Version.one, :two] { actions.push(:install(:a, Layout { f: version })) }
+  for spot in [Spot.f, :f_new] { actions += [:make_unreadable(spot), :delete(spot)] }
   check_every_history(actions)
 }
 

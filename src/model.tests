@@ -3,6 +3,8 @@
 pub type Item = folder | file(text: Text, mode: Int) | link(target: Text)
 pub type Tree = Map<Text, Item>
 
+pub fn Item.is_unreadable(self) -> Bool { self is :file(_, mode) and mode & 0o400 == 0 }
+
 pub data Order { incoming: Map<Text, Tree> = Map(), leaving: Text? = none, donor: Text? = none }
 
 pub fn Order.names(self, bundle: Str) -> Bool {
@@ -12,7 +14,7 @@ pub fn Order.names(self, bundle: Str) -> Bool {
 pub data Model {
   bundles: Map<Text, Tree> = Map(),  // what each installed bundle ships
   copies: Map<Text, Text> = Map(),   // where each new version was put, and the file that it's for
-  lookalikes: Set<Text> = Set(),     // people's files that a bundle's version happened to equal
+  lookalikes: Set<Text> = Set(),     // people's files that a bundle's version equaled, or may have
   created: Set<Text> = Set(),        // the folders that lodge made
   written: Set<Text> = Set(),        // the files that lodge wrote, whatever has become of them
 }
@@ -108,6 +110,8 @@ fn State.place(edit self, path: Str, item: Item, earlier: Model, before: Tree) {
     @model.lookalikes.add(path)
   } else if earlier.written.has(path) and not earlier.copies.has(path) {
     @model.written.add(path)
+  } else if @tree[path].is_unreadable() and not is_known {
+    @model.lookalikes.add(path)
   }
 
   is_waiting =
@@ -200,13 +204,21 @@ fn why_file_stays(path: Str, before: State, order: Order, after: State) -> Text?
     before.model.written.has(path)
   }
 
-  line =
-    "kept {path}: {if was_written { "it has been edited" } else { "lodge didn't put it there" }}"
+  if_written = if found.is_unreadable() { "lodge can't read it" } else { "it has been edited" }
+  line = "kept {path}: {if was_written { if_written } else { "lodge didn't put it there" }}"
   for at, original in after.model.copies {
     if original == path { return "{line}, so the new version is {at}" }
   }
 
   line
+}
+
+// What `show` has to say of each of a bundle's files that can't be read.
+pub fn State.unreadable_lines(self, name: Str) -> List<Text> {
+  hidden = @tree.filter((path, item) => item.is_unreadable() and @model.owner(path) == name)
+  hidden.map((path, _) => {
+    "{path}: {if @model.written.has(path) { "can't be read" } else { "not put there by lodge" }}"
+  })
 }
 
 // A folder is explained if a bundle stops shipping it, and it or what took its place is still
