@@ -17,6 +17,7 @@
 8. A bundle is called up to date exactly when the command changed nothing of that bundle's, whatever happened to the others.
 9. No install makes two shared folders keep receipts for the same file.
 10. A folder that lodge creates never lets the group or others read or search it unless the staged folder did.
+11. A file is never called edited merely because I may not read it.
 
 ## Other rules
 - A new mode is an edit, so an upgrade never opens up a settings file that someone made private. A new owner or time isn't.

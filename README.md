@@ -47,6 +47,7 @@ A bundle is a name, and a staged folder of files, folders and symbolic links tha
   - `up to date` otherwise, even if its files are listed as kept, or an unchanged `.new` copy is still waiting.
 - **To pass a file to another bundle,** upgrade both in one command, with the file dropped from its old owner. Or install the new owner with `--take-from OLD`.
 - **To accept a new version,** move the `.new` file over your own. Later upgrades then replace it as usual.
+- **A file that you may not read** is kept as an edited one is, but the report says `lodge can't read it`, and `show` says `can't be read`. Ask its owner to run the command. A removal forgets the files that it keeps, so try `--dry-run` first.
 - **Exit codes:** 0 done, 1 refused, 2 a wrong command line, 3 a file couldn't be read or written, 4 done but the report couldn't be printed.
 - **The receipts** are in `FOLDER/.lodge/receipts.json`, which goes away with the last bundle. So does `.lodge`, if lodge made it and nothing else is in it. If several people install, give them a group, a set-group-ID folder and a umask of 002.
 - **A new folder is no more open than its staged one.** If the staged folder lets the group both read and search, the group gets all that the umask or a default ACL gives. Otherwise it gets only what the staged folder gives too, and the same goes for others. So with a umask of 002, 700 stays 700, 711 stays 711 and 750 becomes 770.
@@ -72,6 +73,7 @@ Every change is planned first, from the receipts, the bundles and a survey of th
 - **Private folders.** The mode that's planned for a new folder lets neither the group nor others read or search it, unless every bundle in the command that ships it does. Reading the staged modes, and that the folder gets all that it should, are only tested.
 - **Other bundles** keep their files and their receipts. So does one that's named by `--take-from`, for all that isn't taken from it.
 - **Removal.** A removed bundle leaves no receipt. Each file and folder that a bundle gives up is gone after the last step, or has passed to an incoming bundle, or is listed as kept. A file is only kept if it's someone's, and a folder only for a reason that's true.
+- **Unreadable files.** If the survey was denied permission to read a file, neither a plan nor `show` calls it edited. A plan gives that reason for no other file.
 - **Which bundles changed.** A bundle counts as unchanged exactly when its receipts stay the same, and after the last step each of its files, `.new` copies and folders is as it was found. Turning that into its closing line is only tested.
 
 And of carrying a plan out:
@@ -91,7 +93,7 @@ Each step checks that its path holds what the plan expects, and checks again aft
 ## What's only tested
 
 - Reading, hashing and copying files, that the survey misses nothing, and that the receipts that are saved are the plan's.
-- That a fair change is accepted, that a bundle's folders are made, the name of a `.new` file, and the words of each report, including whether a kept file was edited or was never lodge's. The files and the report of each change are compared with a plain model. That's done for random histories of three bundles, with links, modes, edits and people's own folders, and for every state that five small sets of actions can reach.
+- That a fair change is accepted, that a bundle's folders are made, the name of a `.new` file, and the words of each report, including whether a kept file was edited or was never lodge's. The files and the report of each change are compared with a plain model. That's done for random histories of three bundles, with links, modes, edits, unreadable files and people's own folders, and for every state that six small sets of actions can reach.
 - That a change is all or nothing, with a simulated kill, power cut or disk failure at its file operations, with a power cut during the recovery from a kill, and with a recovery that finds files open or unreadable.
 - That an edit survives at any moment of a change or an undo, on disks that can and can't swap two names, and after a crash.
 - That overlapping installs are refused and others accepted, for every pair and for random histories of installs and removals in folders that are nested, side by side or reached by links.

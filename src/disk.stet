@@ -58,7 +58,7 @@ fn examine(folder: io.Folder, path: Str, kind: system.FileKind) -> Thing {
     :folder => :folder
     :link => :file(read_link(folder, path))
     :file => Thing.file(read_regular(folder, path)) catch io.Error { reason: :denied, .. } {
-      :other
+      :unreadable
     }
     else => :other
   }

@@ -25,7 +25,7 @@ test "a look tells contents and modes apart, and follows no link" {
 test "a file that can't be read is someone's, but can't be shipped" {
   top = sample()
   file_details.set_metadata(top, "bin/tool", mode: 0)
-  expect look(top, "bin/tool") == :other
+  expect look(top, "bin/tool") == :unreadable
   expect read_bundle(top) fails io.Error { reason: :denied, .. }
 }
 

@@ -16,6 +16,7 @@ pub data Step { path: Text, before: Thing, after: Thing }
 // Why a path stays as it is, when the change would otherwise have replaced or removed it.
 pub type Reason =
   | edited
+  | unreadable
   | not_placed
   | folder_not_created
   | folder_in_use(bundle: Text)
@@ -118,7 +119,7 @@ spec fn is_expendable(ledger: Ledger, request: Request, path: Str, thing: Thing)
     :file(_) => is_a_bundles(ledger, path, thing)
       and ledger.files.get(path) is some(receipt)
       and is_given_up(request, path, receipt)
-    :other => false
+    :other | :unreadable => false
   }
 }
 
@@ -178,6 +179,16 @@ spec fn is_someones(ledger: Ledger, survey: Survey, path: Str) -> Bool {
   survey.at(path) is not :nothing and not is_a_bundles(ledger, path, survey.at(path))
 }
 
+// A file is never called edited merely because it couldn't be read, nor the other way around.
+spec fn is_true_of_file(kept: Kept, ledger: Ledger, survey: Survey) -> Bool {
+  is_someones(ledger, survey, kept.path) and match kept.reason {
+    :edited => survey.at(kept.path) is not :unreadable
+    :unreadable => survey.at(kept.path) is :unreadable
+    :not_placed => true
+    else => false
+  }
+}
+
 // Whether something is directly inside `folder` that no step removes.
 spec fn stays_filled(steps: [Step], survey: Survey, folder: Str) -> Bool {
   any inside in survey.things.keys() {
@@ -188,7 +199,7 @@ spec fn stays_filled(steps: [Step], survey: Survey, folder: Str) -> Bool {
 
 spec fn is_true(kept: Kept, ledger: Ledger, survey: Survey, planned: Plan) -> Bool {
   match kept.reason {
-    :edited | :not_placed => is_someones(ledger, survey, kept.path)
+    :edited | :unreadable | :not_placed => is_true_of_file(kept, ledger, survey)
     :folder_replaced => survey.at(kept.path) is not :folder
     :folder_not_created => not ledger.created_folders.has(kept.path)
     :folder_in_use(bundle) =>
@@ -221,7 +232,7 @@ pub fn plan(ledger: Ledger, request: Request, survey: Survey) -> Plan {
   // That goes for a file that couldn't be read as well, whatever it holds, unless lodge wrote it.
   claim if succeeds {
     every path, receipt in result.ledger.files {
-      survey.at(path) is not :other or spares_unread(ledger, path, receipt)
+      survey.at(path) is not :other | :unreadable or spares_unread(ledger, path, receipt)
     }
   }
 
@@ -545,7 +556,7 @@ spec fn Planner.holds_one_of(self, folder: Str, paths: [Text], emptied: Set<Text
 
 spec fn Planner.keeps_folder(self, kept: Kept, paths: [Text], emptied: Set<Text>) -> Bool {
   match kept.reason {
-    :edited | :not_placed => false
+    :edited | :unreadable | :not_placed => false
     :folder_replaced => @survey.at(kept.path) is not :folder
     :folder_not_created => not @ledger.created_folders.has(kept.path)
     :folder_in_use(bundle) => @assignment.folder_users.get(kept.path) == bundle
@@ -648,7 +659,7 @@ fn Planner.place_files(self, clearance: Clearance) -> Placement {
   }
 
   claim every path, receipt in result.files {
-    @survey.at(path) is not :other or spares_unread(@ledger, path, receipt)
+    @survey.at(path) is not :other | :unreadable or spares_unread(@ledger, path, receipt)
   }
 
   claim every path, _ in result.due { not @assignment.retained.has(path) }
@@ -670,9 +681,7 @@ fn Planner.place_files(self, clearance: Clearance) -> Placement {
     @assignment.retained.get(path) == receipt or @request.incoming.has(receipt.bundle)
   }
 
-  claim every kept in result.kept {
-    kept.reason is :edited | :not_placed and is_someones(@ledger, @survey, kept.path)
-  }
+  claim every kept in result.kept { is_true_of_file(kept, @ledger, @survey) }
 
   claim every path, content in result.due { is_unedited(result.files.get(path), :file(content)) }
   claim every path, _ in result.due { not @is_shipped_folder(path) }
@@ -725,7 +734,7 @@ fn Planner.place_files(self, clearance: Clearance) -> Placement {
       continue
     }
 
-    var kept = kept_file(path, receipt)
+    var kept = kept_file(path, receipt, @survey.at(path))
     if verdict is :offer(_) or (verdict is :keep(_) and waiting.has(path)) {
       beside = @free_name_beside(path, placement)
       placement.files[beside] = Receipt { ..receipt, standing: :beside(path) }
@@ -824,9 +833,7 @@ fn Planner.files_left_behind(self, placement: Placement) -> List<Kept> {
     @request.releases(path, receipt) or placement.files.has(path)
   }
 
-  claim every kept in result {
-    kept.reason is :edited | :not_placed and is_someones(@ledger, @survey, kept.path)
-  }
+  claim every kept in result { is_true_of_file(kept, @ledger, @survey) }
 
   claim every path, _ in @ledger.files {
     placement.files.has(path)
@@ -838,14 +845,15 @@ fn Planner.files_left_behind(self, placement: Placement) -> List<Kept> {
   var kept = List<Kept>()
   for path, receipt in @ledger.files {
     if placement.files.has(path) or @survey.at(path) is :nothing { continue }
-    if not @is_removable(path) { kept.push(kept_file(path, receipt)) }
+    if not @is_removable(path) { kept.push(kept_file(path, receipt, @survey.at(path))) }
   }
 
   kept
 }
 
-fn kept_file(path: Str, receipt: Receipt) -> Kept {
+fn kept_file(path: Str, receipt: Receipt, found: Thing) -> Kept {
   match receipt.standing {
+    :placed | :beside(_) if found is :unreadable => Kept { path, reason: :unreadable }
     :placed | :beside(_) => Kept { path, reason: :edited }
     :offered | :matched => Kept { path, reason: :not_placed }
   }

@@ -69,7 +69,7 @@ test "a removal leaves edited files, earlier ones and those of other bundles" {
 
 test "an earlier file that one user can't read isn't removed by another who can" {
   var world = World {}
-  world.put("key", :other)
+  world.put("key", each(Thing.unreadable, :other))
   world.install("a", [("key", "1")])
   expect world.survey.at("key.new") == file("1")
   world.put("key", file("1"))

@@ -36,6 +36,7 @@ fn describe_step(step: Step) -> Text {
 fn describe_kept(kept: Kept) -> Text {
   explanation = match kept.reason {
     :edited => "{kept.path}: it has been edited"
+    :unreadable => "{kept.path}: lodge can't read it"
     :not_placed => "{kept.path}: lodge didn't put it there"
     :folder_not_created => "{kept.path}/: lodge didn't create it"
     :folder_in_use(bundle) => "{kept.path}/: {bundle} uses it"
@@ -89,6 +90,8 @@ pub fn describe_bundle(ledger: Ledger, name: Str, survey: Survey) -> Text {
 }
 
 fn describe_file(receipt: Receipt, found: Thing) -> Text {
+  claim if found is :unreadable { result != "edited" }
+
   if found is :nothing { return "missing" }
   if is_unedited(receipt, found) {
     :beside(original) = receipt.standing else return "as installed"
@@ -96,6 +99,7 @@ fn describe_file(receipt: Receipt, found: Thing) -> Text {
   }
 
   match receipt.standing {
+    :placed | :beside(_) if found is :unreadable => "can't be read"
     :placed | :beside(_) => "edited"
     :offered | :matched => "not put there by lodge"
   }

@@ -27,7 +27,7 @@ pub fn fill_slot(
   claim before io.Folder.make_folders(_, _, mode, _) { mode == plan.folder_modes.get(step.path) }
 
   match step.after {
-    :nothing | :other => {}
+    :nothing | :other | :unreadable => {}
     :folder => shared.make_folders(slot, mode: plan.folder_modes[step.path], durable: false)
     :file(:link(target)) => make_link(shared, slot, target)
     :file(:regular(_, mode)) => {

@@ -33,7 +33,7 @@ pub fn decide(receipt: Receipt?, found: Thing, new: Content) -> Verdict {
   if is_new { return :matches }
 
   // A file that couldn't be read may equal the new version, and mustn't pass for an accepted one.
-  someones: Standing = if found is :other { :matched } else { :offered }
+  someones: Standing = if found is :other | :unreadable { :matched } else { :offered }
   had = receipt else return :offer(someones)
   if had.content == new and had.standing is not :beside(_) { return :keep(had.standing) }
   :offer(if had.standing is :placed { :placed } else { someones })

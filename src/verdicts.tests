@@ -16,8 +16,9 @@ test "an edited file is offered a version only if it's new" {
   expect decide(had_v1(:placed), edited, v1) == :keep(:placed)
 }
 
-test "a new mode, or another kind of file, is an edit" {
-  found = each(Thing.file(:regular("one", 0o600)), :file(:link("one")), :folder, :other)
+test "a new mode, another kind of file or an unreadable one is treated as an edit" {
+  found =
+    each(Thing.file(:regular("one", 0o600)), :file(:link("one")), :folder, :other, :unreadable)
   expect decide(had_v1(:placed), found, v2) == :offer(:placed)
 }
 
