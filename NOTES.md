@@ -1,21 +1,18 @@
 # Notes
 
 ## Open questions
-1. **Should a folder be known by its identity, and not just its path?** If someone moves an earlier folder to where lodge had created one, it's deleted with the bundle once it's empty, which rule 4 doesn't allow. Recording inodes would stop that, but after a copy or a restore of the shared folder, lodge's own folders would all stay behind.
-2. **Is it acceptable that another user's open file can lose a write?** Unless lodge runs as root or as the file's owner, it can't see that an unedited file is open for writing. What's written through that handle after the change is lost. The alternative is to refuse to replace or remove other users' files, so teammates couldn't upgrade each other's bundles.
-3. **Should permissions follow the place where a file lands?** A file takes its group and ACL from the top of the shared folder, so an upgrade drops a group that someone gave it. Keeping it could shut teammates out of that bundle.
-4. **Should a removal work on a full disk?** It needs room for its journal, so it fails with 3 and changes nothing. The alternative is to keep some space in reserve.
+1. **Should a bundle land in a folder whose .lodge can't be looked in?** A folder above FOLDER that lodge can't look in doesn't count as shared, but the owner hasn't said so of one that a bundle ships. It may be shared, so to keep rule 9 the install fails with 3 and changes nothing.
 
 ## Rules that must always hold
 1. No file belongs to two bundles at once.
-2. A file that I edited, or put there myself, is never overwritten or removed.
+2. A file that I edited, or put there myself, is never overwritten or removed. But a write through another user's already open file can be lost.
 3. When my file is in the way of a new version, that version is placed beside it.
-4. A folder that was there before is never deleted.
+4. A folder that was there before is never deleted. Folders are known by path.
 5. Changing one bundle doesn't disturb another, unless I ask to take over its files.
 6. Removing a bundle takes away all that's its own, and tells me why anything stayed.
 7. A change that fails or is interrupted is finished or undone, so the receipts stay true.
 8. A bundle is called up to date exactly when the command changed nothing of that bundle's, whatever happened to the others.
-9. No install makes two shared folders keep receipts for the same file.
+9. No install makes two shared folders keep receipts for the same file. An overlap made by hand, by an earlier version or by simultaneous runs isn't protected.
 10. A folder that lodge creates never lets the group or others read or search it unless the staged folder did.
 11. A file is never called edited merely because I may not read it.
 
@@ -37,7 +34,6 @@
 - Files keep their staged permissions, without set-user-ID, set-group-ID or sticky bits. Owners, times, attributes and hard links aren't copied. Links keep their exact targets.
 - A staged folder is judged by its mode alone. Its ACL, its group, and its set-ID and sticky bits aren't copied.
 - What's new inherits its group and default ACL from the top of the shared folder, and not from the folder that it lands in.
-- An install fails with 3 if a bundle would land in a folder whose .lodge can't be looked in, since that folder may be shared.
 - A link at .lodge doesn't make a folder shared. Empty receipts, which a killed removal can leave, don't let FOLDER be installed into again while a folder above it is shared.
 - A bundle can't have a pipe, a socket or a device, or .lodge or .lodge.made-by-lodge at its top. It may be empty.
 - `--take-from` only passes files. It doesn't turn the donor's file into a folder, and the donor doesn't get a file back when its new owner is removed.
@@ -45,5 +41,7 @@
 - A change is refused if someone has anything at .lodge/work or .lodge/receipts.new. While lodge's own work folder is there, so is the empty file .lodge/work.made-by-lodge, and the numbered files in that folder are lodge's. Anything else that's put there stays.
 - Ctrl-C, SIGTERM and a hangup are ignored while files are being moved into place, or moved back because that failed.
 - An undo leaves a file that has been edited since the change. If an unedited one is open for writing, or this user can't read one to tell, it undoes the rest and keeps its journal. Every command then exits with 1, until a recovery finds that file closed and readable.
+- A recovery that has to look in someone else's private folder fails with 3 and keeps its journal, so that its owner can finish it.
 - `list`, `show` and a dry run are refused until an interrupted change has been recovered.
+- A removal on a full disk fails and changes nothing.
 - If the disk fails just as the receipts are saved, the exit code is 3 though the change may have been made. It's whole either way, and `show` tells which.

@@ -59,9 +59,14 @@ A bundle is a name, and a staged folder of files, folders and symbolic links tha
   - FOLDER isn't shared yet, and a folder above its real place is. Lodge only looks there, and a folder that it can't look in doesn't count.
   - A bundle ships a folder that's shared, either as staged or where it would land.
 
-  An overlap that was made by hand, by an earlier version or by simultaneous runs isn't protected, so a removal from one folder can delete the other's file.
+## Limits
 
-The shared folder has to be on one file system, and changed from one machine, since NFS may not share its lock. Linux only tells root and a file's owner that the file is open for writing, so a run by anyone else misses a writer that has opened an unedited file and not written yet.
+- The shared folder has to be on one file system, and changed from one machine, since NFS may not share its lock.
+- **An overlap that was made by hand, by an earlier version or by simultaneous runs isn't protected,** so a removal from one shared folder can delete the other's file.
+- **Folders are known by path.** If someone moves an earlier folder to where lodge had created one, it goes with the bundle once it's empty.
+- **A write through another user's already open file can be lost.** Linux only tells root and a file's owner that the file is open for writing, so a run by anyone else misses a writer that has opened an unedited file and not written yet.
+- **What's new takes its group and ACL from the top of the shared folder,** and not from the folder that it lands in. So an upgrade that replaces a file drops a group that someone gave it.
+- **A removal on a full disk fails and changes nothing,** since it needs room for its journal. It exits with 3.
 
 ## What's proved
 
