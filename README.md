@@ -50,7 +50,7 @@ A bundle is a name, and a staged folder of files, folders and symbolic links tha
 - **A file that you may not read** is kept as an edited one is, but the report says `lodge can't read it`, and `show` says `can't be read`. Ask its owner to run the command. A removal forgets the files that it keeps, so try `--dry-run` first.
 - **Exit codes:** 0 done, 1 refused, 2 a wrong command line, 3 a file couldn't be read or written, 4 done but the report couldn't be printed.
 - **The receipts** are in `FOLDER/.lodge/receipts.json`, which goes away with the last bundle. So does `.lodge`, if lodge made it and nothing else is in it. If several people install, give them a group, a set-group-ID folder and a umask of 002.
-- **A new folder is no more open than its staged one.** If the staged folder lets the group both read and search, the group gets all that the umask or a default ACL gives. Otherwise it gets only what the staged folder gives too, and the same goes for others. So with a umask of 002, 700 stays 700, 711 stays 711 and 750 becomes 770.
+- **A private folder stays private.** A new folder never lets the group or others read or search it unless the staged one did. If the staged folder lets the group both read and search, the group gets all that the umask or a default ACL gives. Otherwise it gets only what the staged folder gives too, and the same goes for others. So with a umask of 002, 700 stays 700, 711 stays 711 and 750 becomes 770.
   - If several bundles in a command ship the folder, it gets only what all of them allow. The mode of STAGED itself plays no part.
   - A folder that's already there keeps its mode, whoever made it, and a folder's mode never makes a bundle `upgraded`.
   - **A secret file still needs a private mode of its own.** Its folder may be there already, and every file passes through `.lodge`.
@@ -78,7 +78,7 @@ Every change is planned first, from the receipts, the bundles and a survey of th
 - **Private folders.** The mode that's planned for a new folder lets neither the group nor others read or search it, unless every bundle in the command that ships it does. Reading the staged modes, and that the folder gets all that it should, are only tested.
 - **Other bundles** keep their files and their receipts. So does one that's named by `--take-from`, for all that isn't taken from it.
 - **Removal.** A removed bundle leaves no receipt. Each file and folder that a bundle gives up is gone after the last step, or has passed to an incoming bundle, or is listed as kept. A file is only kept if it's someone's, and a folder only for a reason that's true.
-- **Unreadable files.** If the survey was denied permission to read a file, neither a plan nor `show` calls it edited. A plan gives that reason for no other file.
+- **Unreadable files.** If the survey marks a file as unreadable, neither a plan nor `show` takes it for edited, and a plan gives that reason for no other file. The marking and the report's words are only tested.
 - **Which bundles changed.** A bundle counts as unchanged exactly when its receipts stay the same, and after the last step each of its files, `.new` copies and folders is as it was found. Turning that into its closing line is only tested.
 
 And of carrying a plan out:
