@@ -1,26 +1,29 @@
 # Notes
 
 ## Open questions
-1. **Should a bundle land in a folder whose .lodge can't be looked in?** A folder above FOLDER that lodge can't look in doesn't count as shared, but the owner hasn't said so of one that a bundle ships. It may be shared, so to keep rule 9 the install fails with 3 and changes nothing.
+1. **Is a file that I put at a `missing` path after an adoption the bundle's?** The ticket says that being `adopted` is the one new way for my file to become replaceable. So it's a file that lodge didn't put there, even if it's identical, until I adopt again.
+2. **Should `leftovers` list what people keep in .lodge, such as rescued edits?** It takes that whole folder for lodge's own records, and doesn't look in it.
 
 ## Rules that must always hold
 1. No file belongs to two bundles at once.
-2. A file that I edited, or put there myself, is never overwritten or removed. But a write through another user's already open file can be lost.
+2. A file that I edited, or put there myself, is never overwritten or removed, unless I've adopted it as a bundle's. But a write through another user's already open file can be lost.
 3. When my file is in the way of a new version, that version is placed beside it.
 4. A folder that was there before is never deleted. Folders are known by path.
 5. Changing one bundle doesn't disturb another, unless I ask to take over its files.
 6. Removing a bundle takes away all that's its own, and tells me why anything stayed.
 7. A change that fails or is interrupted is finished or undone, so the receipts stay true.
 8. A bundle is called up to date exactly when the command changed nothing of that bundle's, whatever happened to the others.
-9. No install makes two shared folders keep receipts for the same file. An overlap made by hand, by an earlier version or by simultaneous runs isn't protected.
+9. No install or adoption makes two shared folders keep receipts for the same file. An overlap made by hand, by an earlier version or by simultaneous runs isn't protected.
 10. A folder that lodge creates never lets the group or others read or search it unless the staged folder did.
 11. A file is never called edited merely because I may not read it.
+12. Adopting changes none of my files or folders, and never lets a later command replace or remove a file that differs from what its bundle shipped, or a folder that lodge didn't create.
+13. Every file that `leftovers` can reach is either a bundle's or counted exactly once.
 
 ## Other rules
 - A new mode is an edit, so an upgrade never opens up a settings file that someone made private. A new owner or time isn't.
-- A file that was there before a bundle shipped it is treated like an edited one: it stays, and the bundle's version goes beside it. If the two are identical there's no copy, but the file is still never replaced or removed later.
+- A file that was there before a bundle shipped it is treated like an edited one: it stays, and the bundle's version goes beside it. If the two are identical there's no copy, but the file is still never replaced or removed later, unless it's adopted.
 - A file that lodge can't read counts as someone's, and a new version goes beside it. If lodge didn't write it, it might be identical, so it stays someone's even if that `.new` file is moved over it, and the next version goes beside it too. If lodge did write it and it later turns out to equal the new version, that's taken as accepted.
-- A file whose contents keep changing as lodge reads it, such as a log, counts as one that it can't read, and doesn't hold up the change.
+- A file whose contents keep changing as lodge reads it, such as a log, counts as one that it can't read, and doesn't hold up the change. But an adoption says that it differs.
 - An edited file only gets a copy beside it if the bundle's version of that file has changed. So a copy that someone merged and deleted doesn't come back until there's something new in it.
 - A new version goes to NAME.new, or to NAME.new.2 and so on if that's taken. NAME is only shortened to fit in 255 bytes. It belongs to the bundle, so it's upgraded and removed with it, unless it's edited too.
 - An edit that happens to equal the next version still counts as someone's file.
@@ -34,6 +37,7 @@
 - Files keep their staged permissions, without set-user-ID, set-group-ID or sticky bits. Owners, times, attributes and hard links aren't copied. Links keep their exact targets.
 - A staged folder is judged by its mode alone. Its ACL, its group, and its set-ID and sticky bits aren't copied.
 - What's new inherits its group and default ACL from the top of the shared folder, and not from the folder that it lands in.
+- A bundle doesn't land in a folder whose .lodge can't be looked in, since that may be shared. The install or adoption fails with 3 and changes nothing.
 - A link at .lodge doesn't make a folder shared. Empty receipts, which a killed removal can leave, don't let FOLDER be installed into again while a folder above it is shared.
 - A bundle can't have a pipe, a socket or a device, or .lodge or .lodge.made-by-lodge at its top. It may be empty.
 - `--take-from` only passes files. It doesn't turn the donor's file into a folder, and the donor doesn't get a file back when its new owner is removed.
@@ -42,6 +46,11 @@
 - Ctrl-C, SIGTERM and a hangup are ignored while files are being moved into place, or moved back because that failed.
 - An undo leaves a file that has been edited since the change. If an unedited one is open for writing, or this user can't read one to tell, it undoes the rest and keeps its journal. Every command then exits with 1, until a recovery finds that file closed and readable.
 - A recovery that has to look in someone else's private folder fails with 3 and keeps its journal, so that its owner can finish it.
-- `list`, `show` and a dry run are refused until an interrupted change has been recovered.
+- `list`, `show`, `leftovers` and a dry run are refused until an interrupted change has been recovered.
 - A removal on a full disk fails and changes nothing.
 - If the disk fails just as the receipts are saved, the exit code is 3 though the change may have been made. It's whole either way, and `show` tells which.
+- An adoption compares a file with what an install would write. So a copy with a set-user-ID, set-group-ID or sticky bit differs in its mode, even if the staged file has that bit.
+- A file that's unreadable or missing at an adoption counts as having had that version, so it only gets a `.new` copy when the bundle's version of it changes.
+- If an adoption can't read a file that has a `.new` copy waiting, moving the copy over it no longer accepts it, until a later adoption can read it. That changes its receipt, so the bundle is called `adopted`.
+- An adoption that's unfit to install is refused for that, and not as "nothing to adopt".
+- To `leftovers`, a folder in the place of a bundle's file is one that no bundle ships, and a folder that can't be listed gets no count. Counts have commas, as in `list`.
