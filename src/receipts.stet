@@ -4,7 +4,7 @@ import ./contents { Content, Thing }
 
 // How a file came to have a receipt.
 pub type Standing =
-  | placed              // The installer wrote it, though someone may have edited it since.
+  | placed              // The installer wrote or adopted it, though someone may have edited it.
   | offered             // It was someone's already, so the bundle's version went beside it.
   | matched             // It was someone's already, and equaled the bundle's version, or may have.
   | beside(path: Text)  // It's the new version of the file at `path`, which was in the way.
@@ -31,4 +31,11 @@ pub fn is_unedited(receipt: Receipt?, found: Thing) -> Bool {
   claim if receipt is some(had) and had.standing is :matched { not result }
 
   receipt is some(had) and had.standing is not :matched and found == :file(had.content)
+}
+
+// Whether `show` calls what was found "not put there by lodge".
+pub fn is_not_placed(receipt: Receipt, found: Thing) -> Bool {
+  receipt.standing is :offered | :matched
+    and found is not :nothing
+    and not is_unedited(receipt, found)
 }
