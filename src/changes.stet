@@ -1,5 +1,6 @@
 // The commands that change a shared folder. Each holds its lock.
 import io
+import ./adoptions
 import ./disk
 import ./journal
 import ./overlaps
@@ -24,4 +25,17 @@ pub fn change(folder: Path, request: Request, sources: Map<Text, io.Folder>) -> 
   plan = plans.plan(ledger, request, disk.survey(shared, ledger, request))
   if not plan.is_idle(ledger) { journal.carry_out(shared, plan, sources) }
   reports.describe_change(ledger, request, plan)
+}
+
+// Returns the report to print.
+pub fn adopt(folder: Path, request: Request) -> Text {
+  shared = io.Folder.open_to_edit(folder)
+  _lock = shared.lock()
+  journal.settle(shared)
+
+  ledger = journal.load_ledger(shared)
+  overlaps.check(folder, shared, ledger, request)
+  adoption = adoptions.plan(ledger, request, disk.survey(shared, ledger, request))
+  if not adoption.plan.is_idle(ledger) { journal.carry_out(shared, adoption.plan, Map()) }
+  reports.describe_adoption(ledger, request, adoption)
 }

@@ -4,6 +4,7 @@ import file_changes
 import file_details
 import io
 import system
+import ./adoptions
 import ./changes
 import ./disk
 import ./journal
@@ -46,6 +47,7 @@ claim never uses journal.commit except [journal.carry_out]
 
 // No change is planned, even in a dry run, until it has been checked against other shared folders.
 claim before plans.plan(_, planned, _) { overlaps.check(request: planned) returned _ }
+claim before adoptions.plan(_, planned, _) { overlaps.check(request: planned) returned _ }
 
 // Only the installer's own files and folders are ever written.
 claim before io.Folder.save(_, path, _, _, _) { path.starts_with(".lodge/") }
@@ -91,6 +93,7 @@ const report_lost: u8 = 4
 // Installs staged software into a shared folder, and keeps receipts to upgrade and remove it by.
 type Command =
   | install(folder: cli.File, Install)              // install or upgrade bundles, all or none
+  | adopt(folder: cli.File, Adopt)                  // take on bundles that were copied by hand
   | remove(folder: cli.File, names: Names, Remove)  // remove bundles, and explain what stays
   | list(folder: cli.File)                          // list the installed bundles
   | show(folder: cli.File, name: Name)              // compare a bundle's receipt with what's there
@@ -99,6 +102,11 @@ type Command =
 data Install {
   bundles: List<(Name, cli.File)>,  // a bundle's name, and the folder that it's staged in
   take_from: List<Name>,            // let them take over files that belong to this bundle
+  dry_run: Bool,                    // say what would happen, and change nothing
+} where bundles.size > 0, "--bundle NAME STAGED is needed"
+
+data Adopt {
+  bundles: List<(Name, cli.File)>,  // a bundle's name, and the staged version that was copied
   dry_run: Bool,                    // say what would happen, and change nothing
 } where bundles.size > 0, "--bundle NAME STAGED is needed"
 
@@ -116,6 +124,8 @@ Command is cli.Cli
 Install is cli.Cli {
   bundles as "-b --bundle NAME STAGED", take_from as "--take-from NAME"
 }
+
+Adopt is cli.Cli { bundles as "-b --bundle NAME STAGED" }
 
 BadSource is Shown {
   fn text(self) -> Text {
@@ -147,6 +157,7 @@ fn open_sources(folder: Path, bundles: [(Name, cli.File)]) -> Map<Text, io.Folde
 spec fn only_reads(command: Command) -> Bool {
   match command {
     :install(_, options) => options.dry_run
+    :adopt(_, options) => options.dry_run
     :remove(_, _, options) => options.dry_run
     :list(_) | :show(_, _) => true
     :recover(_) => false
@@ -163,6 +174,18 @@ fn run(command: Command) -> Text {
       var request = Request { donors: Set.of(options.take_from) }
       for name, staged in sources { request.incoming[name] = disk.read_bundle(staged) }
       change_or_preview(folder.path(), request, sources, options.dry_run)
+    }
+    :adopt(folder, options) => {
+      var request = Request {}
+      for name, staged in open_sources(folder.path(), options.bundles) {
+        request.incoming[name] = disk.read_bundle(staged)
+      }
+
+      if options.dry_run {
+        views.preview_adoption(folder.path(), request)
+      } else {
+        changes.adopt(folder.path(), request)
+      }
     }
     :remove(folder, names, options) =>
       change_or_preview(folder.path(), Request { leaving: Set.of(names) }, Map(), options.dry_run)
@@ -195,6 +218,7 @@ fn main() -> u8 {
       overlaps.Overlap(overlap) => (refused, "{overlap}")
       ownership.Conflict(conflict) => (refused, "{conflict}")
       plans.Blocked(blocked) => (refused, "{blocked}")
+      adoptions.Refusal(refusal) => (refused, "{refusal}")
       disk.Disturbed(disturbed) => (refused, "{disturbed}")
       moves.Unchecked(unchecked) => (refused, "{unchecked}")
       views.Unsettled(unsettled) => (refused, "{unsettled}")

@@ -1,5 +1,7 @@
 // The words for what's installed, what a change did, and why it left things alone.
 import printf
+import system
+import ./adoptions { Adoption, Finding }
 import ./contents { Thing }
 import ./ownership { Request }
 import ./plans { Kept, Plan, Step, Survey }
@@ -55,6 +57,32 @@ fn some_names(names: [Text]) -> Text {
   } else {
     "{shown} and {names.size - max_names_shown} more"
   }
+}
+
+pub fn describe_adoption(before: Ledger, request: Request, adoption: Adoption) -> Text {
+  paths = in_byte_order(adoption.findings.keys())
+  var lines = paths.map(path => describe_finding(path, adoption.findings[path]))
+  changed = adoption.plan.changed_bundles(before)
+  for name, _ in request.incoming {
+    lines.push("{name}: {if changed.has(name) { "adopted" } else { "up to date" }}")
+  }
+
+  printable(lines)
+}
+
+fn describe_finding(path: Str, finding: Finding) -> Text {
+  match finding {
+    :adopted => "adopted {path}"
+    :differs => "kept {path}: it differs"
+    :mode_differs => "kept {path}: only its mode differs"
+    :unreadable => "kept {path}: lodge can't read it"
+    :missing => "missing {path}"
+  }
+}
+
+// As text, a name that isn't UTF-8 would sort by the escapes for its bytes.
+fn in_byte_order(paths: [Text]) -> List<Text> {
+  paths.sorted_by(path => system.raw_name_bytes(path))
 }
 
 pub fn describe_bundles(ledger: Ledger) -> Text {

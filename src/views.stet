@@ -1,5 +1,6 @@
 // The commands that only read a shared folder. Each returns the report to print.
 import io
+import ./adoptions
 import ./disk
 import ./journal
 import ./overlaps
@@ -7,6 +8,8 @@ import ./ownership { Conflict, Request }
 import ./plans
 import ./receipts { Ledger }
 import ./reports
+
+const dry_run_notice = "This was a dry run, so nothing has changed.\n"
 
 // The receipts may not describe the files, and a command that only reads can't mend that.
 pub data Unsettled {}
@@ -32,7 +35,16 @@ pub fn preview(folder: Path, request: Request) -> Text {
     overlaps.check(folder, shared, ledger, request)
     plan = plans.plan(ledger, request, disk.survey(shared, ledger, request))
     if not plan.is_idle(ledger) { journal.check_names_are_free(shared) }
-    "{reports.describe_change(ledger, request, plan)}This was a dry run, so nothing has changed.\n"
+    "{reports.describe_change(ledger, request, plan)}{dry_run_notice}"
+  })
+}
+
+pub fn preview_adoption(folder: Path, request: Request) -> Text {
+  with_ledger(folder, (shared, ledger) => {
+    overlaps.check(folder, shared, ledger, request)
+    adoption = adoptions.plan(ledger, request, disk.survey(shared, ledger, request))
+    if not adoption.plan.is_idle(ledger) { journal.check_names_are_free(shared) }
+    "{reports.describe_adoption(ledger, request, adoption)}{dry_run_notice}"
   })
 }
 
