@@ -66,6 +66,9 @@ type Action =
   | take_over(Name, Layout, donor: Name)
   | upgrade(Name, Version)  // the same paths as before
   | deploy(Name, Layout)    // along with every other installed bundle, as it is
+  | adopt(Name, Layout)
+  | adopt_again(Name)      // the version that's installed
+  | move_in(Name, Layout)  // copies it by hand, and adopts it along with every installed bundle
   | remove(Name)
   | save(Spot)
   | save_version(Spot, Version)
@@ -155,6 +158,11 @@ fn History.change(edit self, order: Order) {
       expect after.get(path) == item
     }
 
+    if item is not :folder and after.get(path) != item {
+      original = @model.copies.get(path) else path
+      expect @model.bundles.any((_, tree) => tree.get(original) == item)
+    }
+
     if item.is_unreadable() {
       expect after.get(path) == item and not printed.contains("kept {path}: it has been edited")
     }
@@ -170,6 +178,33 @@ fn History.change(edit self, order: Order) {
   }
 
   @model = outcome.model
+}
+
+fn History.adopt(edit self, incoming: Map<Text, Tree>) {
+  var request = Request {}
+  for name, tree in incoming { request.incoming[name] = disk.read_bundle(stage(name, tree)) }
+
+  before = read_tree()
+  predicted = State { model: @model, tree: before }.adopt(incoming)
+  receipts = Fs.files.get("top/.lodge/receipts.json").map(bytes => copy bytes)
+  printed = adopt("top", request) catch e {
+    expect predicted is none
+    expect e is adoptions.Refusal(_) | ownership.Conflict(_) | plans.Blocked(_)
+    expect read_tree() == before and Fs.files.get("top/.lodge/receipts.json") == receipts
+    return
+  }
+
+  (next, lines) = predicted else panic("the adoption should have been refused")
+  expect read_tree() == before and printed.lines().map(line => copy line) == lines
+  @model = next
+}
+
+// Someone copies in each part of `tree` that has a free place.
+fn History.copy_by_hand(edit self, tree: Tree) {
+  for path, item in tree {
+    spot = Spot.all.first_where(spot => spot.path == path) else panic("every path is a spot")
+    if not read_tree().has(path) { @overwrite(spot, item) }
+  }
 }
 
 fn check_report(printed: Str, expected: [Wordings]) {
@@ -221,6 +256,16 @@ fn History.act(edit self, action: Action) {
       var incoming = copy @model.bundles
       incoming[name.name] = layout.tree()
       @change(Order { incoming })
+    }
+    :adopt(name, layout) => @adopt(only(name, layout.tree()))
+    :adopt_again(name) => if @model.bundles.get(name.name) is some(tree) {
+      @adopt(only(name, copy tree))
+    }
+    :move_in(name, layout) => {
+      var incoming = copy @model.bundles
+      incoming[name.name] = layout.tree()
+      @copy_by_hand(layout.tree())
+      @adopt(incoming)
     }
     :remove(name) => @change(Order { leaving: name.name })
     :save(spot) => @overwrite(spot, mine)
@@ -347,4 +392,30 @@ test "every history of a folder in bundles deployed together agrees with the mod
   }
 
   check_every_history(actions)
+}
+
+test "every history of a file that's adopted agrees with the model" {
+  var actions: List<Action> = [:remove(:a), :adopt_again(:a), :accept(:f), :delete(:f)]
+  actions += [:save(:f), :save_version(:f, :one), :make_private(:f), :make_unreadable(:f)]
+  actions += [:delete(:f_new), :save_version(:d, :one)]
+  for version in [Version.one, :two] {
+    layout = Layout { f: version, rest: :file(:one) }
+    actions += [:install(:a, layout), :adopt(:a, layout)]
+  }
+
+  check_every_history(actions)
+}
+
+test "every history of bundles that move in beside an installed one agrees with the model" {
+  check_every_history([
+    :install(:a, Layout { f: :one, rest: :empty_folder }),
+    :move_in(:b, Layout { f: none, rest: :deep_folder(:link) }),
+    :move_in(:b, Layout { f: none, rest: :f_new(:one) }),
+    :take_over(:b, Layout { f: :two }, donor: :a),
+    :adopt(:a, Layout { f: :one, rest: :empty_folder }),
+    :remove(:a),
+    :remove(:b),
+    :save(:f),
+    :delete(:d),
+  ])
 }

@@ -129,6 +129,27 @@ test "a file that's edited after a crash survives the recovery" with scenarios {
   })
 }
 
+test "whatever fails, an adoption changes no file, and is for all its bundles or none"
+    with scenarios {
+  set_time_limit(120s)
+  with_bundles(:install, () => {
+    stage("top", ["tool=1", "x=mine", "y/z/g=3"])
+    if each(false, true) { _ = lodge("install top -b b other") }
+    files = tree()
+    exit_code = simulate(() => run_command("adopt top -b a v1 -b b other").exit_code)
+
+    expect run_command("recover top").exit_code == 0
+    power_loss()
+    expect tree() == files
+    again = lodge("adopt top -b a v1 -b b other").last_items(2)
+    expect again == ["a: up to date", "b: up to date"]
+      or (again == ["a: adopted", "b: adopted"] and exit_code != 0)
+
+    _ = lodge("remove top a b")
+    expect tree() == ["earlier", "x=mine", "y", "y/z"] and not has_state_folder()
+  })
+}
+
 const max_file_operations = 600
 
 test "a file that's saved at any moment of a change stays where it was saved" with scenarios {
@@ -306,6 +327,16 @@ test "two commands at once act as if one ran after the other" with scenarios {
   })
 }
 
+test "so do an adoption and another command" with scenarios {
+  set_time_limit(120s)
+  other = each("adopt top -b b v1", "install top -b a v2", "list top")
+  scenarios.run(main.main, autostart: false, () => {
+    for folder in ["top", "v1"] { stage(folder, ["bin/tool=1"]) }
+    stage("v2", ["bin/tool=2"])
+    check_concurrent("adopt top -b a v1", other)
+  })
+}
+
 // Runs a command while a program keeps writing to earlier/conf, which holds `text` of the number of
 // writes so far. Returns the exit code and the report.
 fn run_beside_writer(arguments: Str, text: fn(Int) -> Text) -> (Int, Text) {
@@ -350,6 +381,14 @@ test "every command treats someone's busy file just as it does a quiet one" with
   }
 
   expect outcomes[0] == outcomes[1]
+}
+
+test "a log that keeps changing doesn't hold up an adoption" with scenarios {
+  with_bundles(:install, () => {
+    write_file("top/tool", "1")
+    (exit_code, report) = run_beside_writer("adopt top -b a v1", log_after)
+    expect exit_code == 0 and report.starts_with("kept earlier/conf: it differs\nadopted tool\n")
+  })
 }
 
 test "a file that keeps being written unchanged isn't taken for edited" with scenarios {

@@ -16,7 +16,7 @@ pub data Model {
   copies: Map<Text, Text> = Map(),   // where each new version was put, and the file that it's for
   lookalikes: Set<Text> = Set(),     // people's files that a bundle's version equaled, or may have
   created: Set<Text> = Set(),        // the folders that lodge made
-  written: Set<Text> = Set(),        // the files that lodge wrote, whatever has become of them
+  written: Set<Text> = Set(),        // the files that lodge wrote or adopted, even if edited
 }
 
 // The model and the files at one moment.
@@ -236,6 +236,62 @@ fn why_folder_stays(path: Str, before: State, after: State) -> Wordings? {
   paths = after.tree.keys()
   names = paths.filter_map(below => below.strip_prefix("{path}/")).filter(name => not name.has('/'))
   ["kept {path}/: it still holds {names.sorted().join(", ")}"]
+}
+
+// Whether `show` has to say "not put there by lodge".
+fn State.is_not_placed(self, path: Str) -> Bool {
+  @tree.has(path)
+    and @model.owner(path) is not none
+    and not @model.written.has(path)
+    and (@tree[path] is :folder or not @model.is_lodges(path, @tree[path]))
+}
+
+// Returns the model after an adoption, and the lines of its report, or none if it has to be
+// refused.
+pub fn State.adopt(self, incoming: Map<Text, Tree>) -> (Model, List<Text>)? {
+  var next = copy self, lines = Map<Text, Text>()
+  for name, shipped in incoming {
+    if not next.may_adopt(name, shipped) { return none }
+    next.model.bundles[name] = shipped
+    for path, item in shipped {
+      if item is :folder or (@model.bundles.has(name) and not @is_not_placed(path)) { continue }
+      lines[path] = adoption_line(path, item, @tree.get(path))
+      if @tree.get(path) is some(found) and not found.is_unreadable() {
+        next.model.written.add(path)
+        next.model.lookalikes.swap_remove(path)
+      } else {
+        next.model.lookalikes.add(path)
+      }
+    }
+  }
+
+  closing = incoming.map((name, _) => {
+    "{name}: {if @part_of(name) == next.part_of(name) { "up to date" } else { "adopted" }}"
+  })
+
+  (next.model, lines.keys().sorted().map(path => copy lines[path]) + closing)
+}
+
+fn State.may_adopt(self, name: Str, shipped: Tree) -> Bool {
+  if shipped.any((path, item) => item is :folder and has_file(@tree, path)) { return false }
+  if @model.bundles.get(name) is some(installed) { return installed == shipped }
+
+  is_clash = shipped.any((path, item) => {
+    @model.owner(path) is not none or (item is not :folder and @model.ships_folder(path))
+  })
+
+  not is_clash and shipped.any((path, item) => item is not :folder and @tree.get(path) == item)
+}
+
+fn adoption_line(path: Str, staged: Item, found: Item?) -> Text {
+  item = found else return "missing {path}"
+  if item == staged { return "adopted {path}" }
+  if item.is_unreadable() { return "kept {path}: lodge can't read it" }
+  if item is :file(text, _) and staged is :file(staged_text, _) and text == staged_text {
+    return "kept {path}: only its mode differs"
+  }
+
+  "kept {path}: it differs"
 }
 
 // Equal states have equal keys, whatever order their parts were added in.
