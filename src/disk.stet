@@ -5,6 +5,8 @@ import io
 import sha256 { Sha256 }
 import system
 import ./contents { Content, Mode, Thing }
+import ./leftovers { Inventory }
+import ./marks
 import ./names
 import ./ownership { Bundle, Request }
 import ./plans { Survey }
@@ -134,6 +136,39 @@ pub fn survey(shared: io.Folder, ledger: Ledger, request: Request) -> Survey {
         survey_path(shared, path, entry.stat.kind)
       } else {
         :other
+      }
+    }
+  }
+
+  found
+}
+
+// Lists every folder that it may, but reads a file only if it may be an accepted new version.
+pub fn inventory(shared: io.Folder, ledger: Ledger) -> Inventory {
+  var found = Inventory {}, pending: List<Text> = [""]
+  while pending.pop() is some(folder) {
+    entries = shared.list(folder) catch e {
+      match e.reason {
+        :denied if folder != "" => found.closed_folders.push(folder)
+        :missing | :not_folder | :link if folder != "" => {}  // It has gone since it was seen.
+        else => fail e
+      }
+
+      continue
+    }
+
+    if folder != "" { found.folders.push(folder) }
+    for entry in entries {
+      path = names.join(folder, entry.name)
+      if path == names.state or (path == names.state_mark and marks.has(shared, path)) { continue }
+      if entry.stat.kind is :folder {
+        pending.push(path)
+      } else if ledger.files.get(path)?.standing == :offered {
+        found.files[path] = survey_path(shared, path, entry.stat.kind) catch Disturbed(_) {
+          continue
+        }
+      } else {
+        found.files[path] = :other
       }
     }
   }

@@ -97,6 +97,7 @@ type Command =
   | remove(folder: cli.File, names: Names, Remove)  // remove bundles, and explain what stays
   | list(folder: cli.File)                          // list the installed bundles
   | show(folder: cli.File, name: Name)              // compare a bundle's receipt with what's there
+  | leftovers(folder: cli.File)                     // list what belongs to no bundle
   | recover(folder: cli.File)                       // undo a change that was interrupted
 
 data Install {
@@ -159,7 +160,7 @@ spec fn only_reads(command: Command) -> Bool {
     :install(_, options) => options.dry_run
     :adopt(_, options) => options.dry_run
     :remove(_, _, options) => options.dry_run
-    :list(_) | :show(_, _) => true
+    :list(_) | :show(_, _) | :leftovers(_) => true
     :recover(_) => false
   }
 }
@@ -191,6 +192,7 @@ fn run(command: Command) -> Text {
       change_or_preview(folder.path(), Request { leaving: Set.of(names) }, Map(), options.dry_run)
     :list(folder) => views.list(folder.path())
     :show(folder, name) => views.show(folder.path(), name)
+    :leftovers(folder) => views.list_leftovers(folder.path())
     :recover(folder) => {
       changes.recover(folder.path())
       ""

@@ -219,8 +219,9 @@ test "each bundle's closing line speaks of that bundle alone" with scenarios {
 test "commands that only read wait for a recovery" with scenarios {
   with_tool(() => {
     stage("top", [".lodge/work", ".lodge/work.made-by-lodge="])
-    expect run_command(each("list top", "show top a", "install top -b a v1 --dry-run"))
-      == refusal("a change was interrupted, so run `lodge recover` first")
+    expect run_command(
+      each("list top", "show top a", "leftovers top", "install top -b a v1 --dry-run")
+    ) == refusal("a change was interrupted, so run `lodge recover` first")
     _ = lodge("recover top")
     expect lodge("list top").is_empty()
   })

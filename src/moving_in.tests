@@ -79,6 +79,15 @@ test "a team moves in, upgrades, adopts the rest and moves out" with scenarios {
       "lint: installed",
     ]
 
+    expect lodge("leftovers top") == [
+      "attic/: 2 files",
+      "bin/lint: not adopted by lint",
+      "bin/oldtool",
+      "etc/lint.conf: not adopted by lint",
+      "lib/: 0 files",
+      "total: 5 files",
+    ]
+
     expect_refusal(
       "top --bundle lint lint1 --bundle fmt fmt1",
       "another version of fmt is installed",
@@ -99,6 +108,9 @@ test "a team moves in, upgrades, adopts the rest and moves out" with scenarios {
       "fmt: removed",
       "lint: removed",
     ]
+
+    expect lodge("leftovers top")
+      == ["attic/: 2 files", "bin/: 1 file", "etc/: 2 files", "lib/: 0 files", "total: 5 files"]
   })
 }
 
@@ -189,5 +201,53 @@ test "an adoption recovers first, and its dry run waits for that" with scenarios
     expect run_command("adopt top -b a v1 --dry-run").stderr
       == "lodge: a change was interrupted, so run `lodge recover` first\n"
     expect lodge("adopt top -b a v1") == ["adopted bin/tool", "adopted etc/conf", "a: adopted"]
+  })
+}
+
+test "leftovers follows no link, and skips only lodge's own records at the top" with scenarios {
+  with_a_copy(() => {
+    stage("top", [".lodge/rescued/1=mine", ".lodge.made-by-lodge=", "etc/.lodge/receipts.json="])
+    main_host().run_function(() => {
+      here = io.Folder.open_to_edit(".")
+      file_details.make_symlink_below(here, "top/link", "../v1")
+      file_details.make_symlink_below(here, "top/bin/link", "../etc")
+      file_details.make_pipe("top/pipe", 0o600)
+    })
+
+    lines: List<Text> = ["bin/: 2 files", "etc/: 2 files", "link", "pipe"]
+    expect lodge("leftovers top") == lines + ["total: 6 files"]
+    write_file("top/.lodge.made-by-lodge", "mine")
+    expect lodge("leftovers top") == [".lodge.made-by-lodge"] + lines + ["total: 7 files"]
+  })
+}
+
+test "it names each folder that it may not list, in order, and carries on" with scenarios {
+  with_a_copy(() => {
+    _ = adopt("top -b a v1")
+    expect lodge("leftovers top") == ["total: 0 files"]
+
+    stage("top", ["old/a/private/f=1", "old/z/f=1", "old.txt=1", "private/f=1"])
+    mode = each(0, 0o100, 0o400)
+    for folder in ["etc", "old/a/private", "private"] { chmod("top/{folder}", mode) }
+    expect lodge("leftovers top") == [
+      "etc/: can't be read",
+      "old/: 1 file",
+      "old.txt",
+      "old/a/private/: can't be read",
+      "private/: can't be read",
+      "total: 2 files",
+    ]
+  })
+}
+
+test "it leaves out edits and copies, and a version that was accepted" with scenarios {
+  with_a_copy(() => {
+    _ = lodge("install top -b a v2")
+    write_file("top/bin/tool.new", "half merged")
+    write_file("top/etc/conf", "2")
+    expect lodge("leftovers top") == ["bin/tool: not adopted by a", "total: 1 file"]
+
+    expect adopt("top -b a v2") == ["kept bin/tool: it differs", "a: adopted"]
+    expect lodge("leftovers top") == ["total: 0 files"]
   })
 }

@@ -3,6 +3,7 @@ import printf
 import system
 import ./adoptions { Adoption, Finding }
 import ./contents { Thing }
+import ./leftovers { Leftover }
 import ./ownership { Request }
 import ./plans { Kept, Plan, Step, Survey }
 import ./receipts { Ledger, Receipt, is_unedited }
@@ -130,6 +131,22 @@ fn describe_file(receipt: Receipt, found: Thing) -> Text {
     :placed | :beside(_) if found is :unreadable => "can't be read"
     :placed | :beside(_) => "edited"
     :offered | :matched => "not put there by lodge"
+  }
+}
+
+pub fn describe_leftovers(found: Map<Text, Leftover>) -> Text {
+  var lines = in_byte_order(found.keys()).map(path => describe_leftover(path, found[path]))
+  total = found.values().sum(leftover => leftover.file_count())
+  lines.push("total: {total.with_noun("file", "files")}")
+  printable(lines)
+}
+
+fn describe_leftover(path: Str, leftover: Leftover) -> Text {
+  match leftover {
+    :folder(files) => "{path}/: {files.with_noun("file", "files")}"
+    :closed_folder => "{path}/: can't be read"
+    :not_adopted(bundle) => "{path}: not adopted by {bundle}"
+    :stray => path
   }
 }
 

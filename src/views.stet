@@ -3,6 +3,7 @@ import io
 import ./adoptions
 import ./disk
 import ./journal
+import ./leftovers
 import ./overlaps
 import ./ownership { Conflict, Request }
 import ./plans
@@ -27,6 +28,12 @@ pub fn show(folder: Path, name: Str) -> Text {
     if not ledger.bundles.has(name) { fail Conflict.not_installed(name) }
     survey = disk.survey(shared, ledger, Request { leaving: Set.of([name]) })
     reports.describe_bundle(ledger, name, survey)
+  })
+}
+
+pub fn list_leftovers(folder: Path) -> Text {
+  with_ledger(folder, (shared, ledger) => {
+    reports.describe_leftovers(leftovers.find(ledger, disk.inventory(shared, ledger)))
   })
 }
 
