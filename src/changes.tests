@@ -223,6 +223,12 @@ fn check_unreadable_files(state: State) {
   }
 }
 
+fn check_leftovers(state: State) {
+  total = state.unowned_files().size.with_noun("file", "files")
+  expect views.list_leftovers("top").lines().map(line => copy line)
+    == state.leftover_lines() + ["total: {total}"]
+}
+
 // Someone deletes whatever is at `spot`, and puts `item` there, if it has a folder to go in.
 fn History.overwrite(edit self, spot: Spot, item: Item?) {
   (folder, name) = spot.path.cut_last('/')
@@ -287,7 +293,11 @@ fn History.act(edit self, action: Action) {
 
 fn check_history(has_d: Bool, actions: [Action]) {
   var history = History(has_d)
-  for action in actions { history.act(action) }
+  for action in actions {
+    history.act(action)
+    check_leftovers(State { model: history.model, tree: read_tree() })
+  }
+
   for name in Name.all { history.act(:remove(name)) }
   expect io.list_names("top").all(name => not name.starts_with(".lodge"))
 }
@@ -315,7 +325,9 @@ fn check_every_history(actions: [Action]) {
         State { model: next.model, tree: read_tree() }
       }
 
-      if seen.add(state.key()) { pending.push(Branch { history: next, disk: its_disk }) }
+      if not seen.add(state.key()) { continue }
+      with Fs, Disk, FileInfo, FileControl = edit its_disk { check_leftovers(state) }
+      pending.push(Branch { history: next, disk: its_disk })
     }
   }
 

@@ -329,7 +329,7 @@ test "two commands at once act as if one ran after the other" with scenarios {
 
 test "so do an adoption and another command" with scenarios {
   set_time_limit(120s)
-  other = each("adopt top -b b v1", "install top -b a v2", "list top")
+  other = each("adopt top -b b v1", "install top -b a v2", "list top", "leftovers top")
   scenarios.run(main.main, autostart: false, () => {
     for folder in ["top", "v1"] { stage(folder, ["bin/tool=1"]) }
     stage("v2", ["bin/tool=2"])
@@ -366,6 +366,7 @@ test "every command treats someone's busy file just as it does a quiet one" with
     (:upgrade, "{Change.upgrade.arguments} --dry-run"),
     (:upgrade, "install top -b b v1 --take-from a"),
     (:upgrade, "show top a"),
+    (:upgrade, "leftovers top"),
     (:remove, Change.remove.arguments),
   )
 
@@ -381,6 +382,30 @@ test "every command treats someone's busy file just as it does a quiet one" with
   }
 
   expect outcomes[0] == outcomes[1]
+}
+
+test "what's deleted at any moment doesn't stop leftovers" with scenarios {
+  var operation = 1, is_past_the_end = false
+  while not is_past_the_end {
+    with_bundles(:install, () => {
+      stage("top", ["earlier/conf=mine", "old/a/f=1", "stray=1"])
+      _ = lodge(Change.install.arguments)
+      (outcome, deleted) = sim.pause_at_file_operation(
+        operation,
+        1m,
+        () => run_command("leftovers top"),
+        _ => main_host().run_function(() => {
+          io.remove_tree("top/earlier")
+          io.remove_tree("top/old")
+        }),
+      )
+
+      is_past_the_end = deleted is none
+      expect outcome.exit_code == 0 and outcome.stdout.lines().has("stray")
+    })
+
+    operation += 1
+  }
 }
 
 test "a log that keeps changing doesn't hold up an adoption" with scenarios {

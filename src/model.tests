@@ -294,6 +294,33 @@ fn adoption_line(path: Str, staged: Item, found: Item?) -> Text {
   "kept {path}: it differs"
 }
 
+// The files that are no bundle's.
+pub fn State.unowned_files(self) -> List<Text> {
+  @tree.keys().filter(path => {
+    has_file(@tree, path) and (@model.owner(path) is none or @is_not_placed(path))
+  })
+}
+
+// The report of `leftovers`, but for its total.
+pub fn State.leftover_lines(self) -> List<Text> {
+  paths = @tree.keys().sorted()
+  unshipped = paths.filter(path => @tree[path] is :folder and not @model.ships_folder(path))
+  var lines = List<Text>()
+  for path in paths {
+    if unshipped.any(folder => path.starts_with("{folder}/")) { continue }
+    if unshipped.has(path) {
+      count = paths.count(below => below.starts_with("{path}/") and has_file(@tree, below))
+      lines.push("{path}/: {count} {if count == 1 { "file" } else { "files" }}")
+    } else if @model.owner(path) is some(name) {
+      if @is_not_placed(path) { lines.push("{path}: not adopted by {name}") }
+    } else if has_file(@tree, path) {
+      lines.push(path)
+    }
+  }
+
+  lines
+}
+
 // Equal states have equal keys, whatever order their parts were added in.
 pub fn State.key(self) -> Text {
   parts = [

@@ -34,3 +34,12 @@ test "$(cat ./?.out | grep -c 'which belongs to')" = 3
 winner=$(sed -n 's/: installed$//p' ./?.out)
 "$PROGRAM" remove top big "$winner" > /dev/null
 test -z "$(ls -A top)"
+
+# A copy that was made by hand is adopted, and then goes with its bundle.
+cp -a v1/. top
+test "$("$PROGRAM" leftovers top | tail -n 1)" = "total: 10,000 files"
+test "$("$PROGRAM" adopt top -b big v1 | grep -c '^adopted ')" = 10000
+diff -r -x .lodge v1 top
+test "$("$PROGRAM" leftovers top)" = "total: 0 files"
+"$PROGRAM" remove top big > /dev/null
+test "$("$PROGRAM" leftovers top | head -n 1)" = "lib/: 0 files"

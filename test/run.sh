@@ -78,6 +78,24 @@ for mode in 500 711 750 755; do chmod "$mode" "keys/$mode"; done
 (umask 002; expect_exit 0 install team -b keys keys)
 test "$(stat -c %a team/* | tr '\n' ' ')" = "2700 2711 2770 2775 "
 
+# An adoption leaves even the times of what was copied. A set-user-ID bit counts as another mode.
+cp -a v1 copy
+describe_copy() { (cd copy; stat -c '%n %i %a %y %z' -- * */*); }
+describe_copy > before
+expect_exit 0 adopt copy -b a v1
+describe_copy | cmp - before
+expect_text out 'kept bin/tool: only its mode differs'
+test "$(grep -ac '^adopted ' out)" = 5
+
+# Names that aren't UTF-8 are in byte order too.
+mkdir -p names/staged
+for name in 'a\200z1' 'a\303\251z2' 'a\377z3'; do echo 1 > "names/staged/$(printf "$name")"; done
+cp -a names/staged names/top
+expect_exit 0 leftovers names/top
+test "$(sed -n 's/.*z//p' out | tr -d '\n')" = 123
+expect_exit 0 adopt names/top -b a names/staged
+test "$(sed -n 's/.*z//p' out | tr -d '\n')" = 123
+
 mkfifo v1/pipe
 expect_exit 1 install top -b a v1
 expect_text err "v1/pipe isn't a file"
