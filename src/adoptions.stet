@@ -1,7 +1,7 @@
 // Works out the receipts for bundles that were copied into the shared folder by hand.
 import ./contents { Content, Thing }
-import ./ownership { Bundle, Request }
-import ./plans { Blocked, Plan, Survey }
+import ./ownership { Bundle, Request, is_incoming }
+import ./plans { Blocked, Plan, Survey, is_a_bundles }
 import ./receipts { Ledger, Receipt, Standing, is_not_placed }
 
 // How what's at a shipped file's path compares with the staged file, and the standing that it gets.
@@ -29,8 +29,72 @@ pub Refusal is Shown {
   }
 }
 
+// Receipts that lodge wrote are never for a bundle that isn't installed.
+spec fn has_no_orphans(ledger: Ledger) -> Bool {
+  every _, receipt in ledger.files { ledger.bundles.has(receipt.bundle) }
+}
+
 // Adopts the incoming bundles of `request`.
 pub fn plan(ledger: Ledger, request: Request, survey: Survey) -> Adoption {
+  // No file or folder is touched, and no folder comes to count as created.
+  claim if succeeds {
+    result.plan.steps.is_empty() and result.plan.ledger.created_folders == ledger.created_folders
+  }
+
+  // A later change only does away with what's on a receipt, and a new one has just what's shipped.
+  claim if succeeds {
+    every path, receipt in result.plan.ledger.files {
+      ledger.files.get(path) == receipt
+        or (result.findings.has(path)
+          and is_incoming(request.incoming, receipt.bundle, path, receipt.content))
+    }
+  }
+
+  // Someone's file becomes a bundle's exactly when it's called adopted.
+  claim if succeeds {
+    every path, _ in result.plan.ledger.files {
+      is_a_bundles(result.plan.ledger, path, survey.at(path))
+        == (is_a_bundles(ledger, path, survey.at(path)) or result.findings.get(path) == :adopted)
+    }
+  }
+
+  // What wasn't seen stays someone's, whatever it turns out to hold. All else is as if installed.
+  claim if succeeds {
+    every path, _ in result.findings {
+      result.plan.ledger.files.get(path) is some(receipt)
+        and receipt.standing
+          == if survey.at(path) is :unreadable | :nothing { :matched } else { :placed }
+    }
+  }
+
+  // Each shipped file is its bundle's alone, and is judged unless it's settled already.
+  claim if succeeds and has_no_orphans(ledger) {
+    every name, bundle in request.incoming {
+      every path, content in bundle.files {
+        result.plan.ledger.files.get(path) is some(receipt)
+          and receipt.bundle == name
+          and receipt.content == content
+          and (result.findings.has(path) or ledger.files.get(path) == receipt)
+      }
+    }
+  }
+
+  // No receipt is lost or changes hands, and only those of files that lodge didn't put there
+  // change.
+  claim if succeeds and has_no_orphans(ledger) {
+    every path, had in ledger.files {
+      result.plan.ledger.files.get(path) is some(receipt)
+        and receipt.bundle == had.bundle
+        and receipt.content == had.content
+        and (receipt == had
+          or (request.incoming.has(had.bundle) and is_not_placed(had, survey.at(path))))
+    }
+  }
+
+  claim if succeeds {
+    every name, folders in ledger.bundles { result.plan.ledger.bundles.get(name) == folders }
+  }
+
   for name, bundle in request.incoming {
     if ledger.bundles.has(name) and not is_installed_version(ledger, name, bundle) {
       fail Refusal.another_version(name)
@@ -47,15 +111,39 @@ pub fn plan(ledger: Ledger, request: Request, survey: Survey) -> Adoption {
     }
   }
 
-  var files = copy ledger.files, findings = Map<Text, Finding>()
-  for name, bundle in request.incoming {
-    for path, content in bundle.files {
-      found = survey.at(path)
-      if ledger.files.get(path) is some(had) and not is_not_placed(had, found) { continue }
-      finding = compare(found, content)
-      findings[path] = finding
-      files[path] = Receipt { bundle: name, content, standing: finding.standing }
+  shipped = ownership.shipped_files(request.incoming)
+  prove if has_no_orphans(ledger) {
+    every path, file in shipped {
+      if ledger.files.get(path) is some(had) {
+        had.bundle == file.bundle and had.content == file.content
+      }
     }
+  }
+
+  var files = copy ledger.files, findings = Map<Text, Finding>()
+  for path, file in shipped {
+    invariant every other: Text {
+      if findings.has(other) {
+        not _rest.has(other)
+          and shipped.get(other) is some(its)
+          and files.get(other) == Receipt {
+            bundle: its.bundle,
+            content: its.content,
+            standing: findings[other].standing,
+          }
+          and findings[other] == compare(survey.at(other), its.content)
+          and if ledger.files.get(other) is some(had) { is_not_placed(had, survey.at(other)) }
+      } else {
+        files.get(other) == ledger.files.get(other)
+          and (_rest.has(other) or not shipped.has(other) or ledger.files.has(other))
+      }
+    }
+
+    found = survey.at(path)
+    if ledger.files.get(path) is some(had) and not is_not_placed(had, found) { continue }
+    finding = compare(found, file.content)
+    findings[path] = finding
+    files[path] = Receipt { bundle: file.bundle, content: file.content, standing: finding.standing }
   }
 
   Adoption {
@@ -66,11 +154,29 @@ pub fn plan(ledger: Ledger, request: Request, survey: Survey) -> Adoption {
 
 // Whether `bundle` has exactly the files and folders that the receipts say `name` ships.
 fn is_installed_version(ledger: Ledger, name: Str, bundle: Bundle) -> Bool {
+  claim if result {
+    every path, content in bundle.files {
+      ledger.files.get(path) is some(receipt)
+        and receipt.bundle == name
+        and receipt.content == content
+    }
+  }
+
   var shipped = Map<Text, Content>()
   for path, receipt in ledger.files {
     if receipt.bundle == name and receipt.standing is not :beside(_) {
       shipped[path] = receipt.content
     }
+  }
+
+  prove every path, content in shipped {
+    ledger.files.get(path) is some(receipt)
+      and receipt.bundle == name
+      and receipt.content == content
+  }
+
+  prove if shipped == bundle.files {
+    every path, content in bundle.files { shipped.get(path) == content }
   }
 
   shipped == bundle.files and Set.of(ledger.bundles[name]) == Set.of(bundle.folders.keys())

@@ -29,6 +29,8 @@ pub fn change(folder: Path, request: Request, sources: Map<Text, io.Folder>) -> 
 
 // Returns the report to print.
 pub fn adopt(folder: Path, request: Request) -> Text {
+  claim before journal.carry_out(_, plan, _) { plan.steps.is_empty() }
+
   shared = io.Folder.open_to_edit(folder)
   _lock = shared.lock()
   journal.settle(shared)

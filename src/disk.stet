@@ -164,11 +164,10 @@ pub fn inventory(shared: io.Folder, ledger: Ledger) -> Inventory {
       if entry.stat.kind is :folder {
         pending.push(path)
       } else if ledger.files.get(path)?.standing == :offered {
-        found.files[path] = survey_path(shared, path, entry.stat.kind) catch Disturbed(_) {
-          continue
-        }
+        thing = survey_path(shared, path, entry.stat.kind) catch Disturbed(_) { continue }
+        found.files.push((path, thing))
       } else {
-        found.files[path] = :other
+        found.files.push((path, :other))
       }
     }
   }

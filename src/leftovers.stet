@@ -5,44 +5,56 @@ import ./receipts { Ledger, is_not_placed }
 
 // All that could be reached in a shared folder, apart from the installer's own records.
 pub data Inventory {
-  files: Map<Text, Thing> = Map(),  // everything but folders, by path
+  files: List<(Text, Thing)> = [],  // everything but folders, with its path
   folders: List<Text> = [],         // those that were listed
   closed_folders: List<Text> = [],  // those that this user may not list
 }
 
-// What a line of the report stands for.
-pub type Leftover = folder(files: Int) | closed_folder | not_adopted(bundle: Text) | stray
+pub type Kind = folder | closed_folder | not_adopted(bundle: Text) | stray
 
-pub fn Leftover.file_count(self) -> Int {
-  match self {
-    :folder(files) => files
-    :closed_folder => 0
-    :not_adopted(_) | :stray => 1
+// A line of the report, and the number of files that it stands for.
+pub data Leftover { kind: Kind, files: Int = 0 }
+
+// Whether a file is a bundle's, even if it's edited. It's worded apart from the code on purpose.
+spec fn is_owned(ledger: Ledger, path: Str, found: Thing) -> Bool {
+  ledger.files.get(path) is some(receipt) and match receipt.standing {
+    :placed | :beside(_) => true
+    :offered => found == :file(receipt.content) or found is :nothing
+    :matched => found is :nothing
   }
+}
+
+spec fn count_unowned(ledger: Ledger, files: [(Text, Thing)]) -> Int {
+  files.count(((path, found)) => not is_owned(ledger, path, found))
 }
 
 // Returns the lines, by path.
 pub fn find(ledger: Ledger, inventory: Inventory) -> Map<Text, Leftover> {
+  // The lines add up to the number of files that are no bundle's.
+  claim result.values().sum(line => line.files) == count_unowned(ledger, inventory.files)
+
   var shipped = Set<Text>(), lines = Map<Text, Leftover>()
   for _, folders in ledger.bundles { shipped.extend(folders) }
 
   for path in inventory.folders {
-    if not shipped.has(path) and listed_as(path, shipped) == path { lines[path] = :folder(0) }
+    if not shipped.has(path) and listed_as(path, shipped) == path {
+      lines[path] = Leftover { kind: :folder }
+    }
   }
 
-  for path in inventory.closed_folders { lines[path] = :closed_folder }
+  for path in inventory.closed_folders { lines[path] = Leftover { kind: :closed_folder } }
 
-  for path, found in inventory.files {
+  prove every _, line in lines { line.files == 0 }
+  prove lines.values().sum(line => line.files) == 0
+  for at, (path, found) in inventory.files {
+    invariant lines.values().sum(line => line.files) == count_unowned(ledger, inventory.files[..at])
+
     receipt = ledger.files.get(path)
     if receipt is some(had) and not is_not_placed(had, found) { continue }
-    line = listed_as(path, shipped)
-    lines[line] = if line != path {
-      :folder(lines[line].file_count() + 1)
-    } else if receipt is some(had) {
-      :not_adopted(had.bundle)
-    } else {
-      :stray
-    }
+
+    // The line of a folder that holds the file is there already.
+    kind: Kind = if receipt is some(had) { :not_adopted(had.bundle) } else { :stray }
+    lines.get_or_insert(listed_as(path, shipped), Leftover { kind }).files += 1
   }
 
   lines

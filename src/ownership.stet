@@ -166,7 +166,7 @@ pub fn assign(ledger: Ledger, request: Request) -> Assignment {
   Assignment { shipped, retained, bundles, folder_users }
 }
 
-fn shipped_files(incoming: Map<Text, Bundle>) -> Map<Text, Shipped> {
+pub fn shipped_files(incoming: Map<Text, Bundle>) -> Map<Text, Shipped> {
   claim if succeeds {
     every name, bundle in incoming {
       every path, content in bundle.files { result.get(path) == Shipped { bundle: name, content } }

@@ -97,7 +97,7 @@ type Clearance { emptied: Set<Text>, kept: List<Kept> }
 type Placement { files: Map<Text, Receipt>, due: Map<Text, Content>, kept: List<Kept> }
 
 // Whether the receipts take `thing` at `path` for a bundle's own file, and so not for someone's.
-spec fn is_a_bundles(ledger: Ledger, path: Str, thing: Thing) -> Bool {
+pub spec fn is_a_bundles(ledger: Ledger, path: Str, thing: Thing) -> Bool {
   thing is :file(content)
     and ledger.files.get(path) is some(receipt)
     and receipt.content == content

@@ -6,7 +6,7 @@ import ./contents { Thing }
 import ./leftovers { Leftover }
 import ./ownership { Request }
 import ./plans { Kept, Plan, Step, Survey }
-import ./receipts { Ledger, Receipt, is_unedited }
+import ./receipts { Ledger, Receipt, is_not_placed, is_unedited }
 
 const max_names_shown = 5
 
@@ -120,6 +120,7 @@ pub fn describe_bundle(ledger: Ledger, name: Str, survey: Survey) -> Text {
 
 fn describe_file(receipt: Receipt, found: Thing) -> Text {
   claim if found is :unreadable { result != "edited" }
+  claim (result == "not put there by lodge") == is_not_placed(receipt, found)
 
   if found is :nothing { return "missing" }
   if is_unedited(receipt, found) {
@@ -136,14 +137,14 @@ fn describe_file(receipt: Receipt, found: Thing) -> Text {
 
 pub fn describe_leftovers(found: Map<Text, Leftover>) -> Text {
   var lines = in_byte_order(found.keys()).map(path => describe_leftover(path, found[path]))
-  total = found.values().sum(leftover => leftover.file_count())
+  total = found.values().sum(leftover => leftover.files)
   lines.push("total: {total.with_noun("file", "files")}")
   printable(lines)
 }
 
 fn describe_leftover(path: Str, leftover: Leftover) -> Text {
-  match leftover {
-    :folder(files) => "{path}/: {files.with_noun("file", "files")}"
+  match leftover.kind {
+    :folder => "{path}/: {leftover.files.with_noun("file", "files")}"
     :closed_folder => "{path}/: can't be read"
     :not_adopted(bundle) => "{path}: not adopted by {bundle}"
     :stray => path
