@@ -35,13 +35,15 @@ A bundle is a name, and a staged folder of files, folders and symbolic links tha
 | Command | What it does |
 |-|-|
 | `install FOLDER --bundle NAME STAGED ...` | Installs or upgrades one bundle or several, all or none |
+| `adopt FOLDER --bundle NAME STAGED ...` | Writes receipts for bundles that were copied by hand, all or none |
 | `remove FOLDER NAME...` | Removes bundles, and explains what stays |
 | `list FOLDER` | Lists the installed bundles |
 | `show FOLDER NAME` | Compares a bundle's receipt with what's there |
-| `recover FOLDER` | Undoes a change that was interrupted. `install` and `remove` do that first too |
+| `leftovers FOLDER` | Lists what belongs to no bundle |
+| `recover FOLDER` | Undoes a change that was interrupted. `install`, `adopt` and `remove` do that first too |
 
-- `install` and `remove` take `--dry-run`.
-- **Each `--bundle` gets a closing line,** which speaks of that bundle alone:
+- `install`, `adopt` and `remove` take `--dry-run`.
+- **Each `--bundle` of an install gets a closing line,** which speaks of that bundle alone:
   - `installed`, if it wasn't installed before.
   - `upgraded`, if the command added, replaced or removed any of its files, `.new` copies or folders, or changed its receipt. That includes a file that passes to it or from it, an edited file that it stops shipping, and a missing file that's put back. A missing folder counts for each bundle in the command that ships it.
   - `up to date` otherwise, even if its files are listed as kept, or an unchanged `.new` copy is still waiting.
@@ -55,9 +57,49 @@ A bundle is a name, and a staged folder of files, folders and symbolic links tha
   - A folder that's already there keeps its mode, whoever made it, and a folder's mode never makes a bundle `upgraded`.
   - **A secret file still needs a private mode of its own.** Its folder may be there already, and every file passes through `.lodge`.
   - A teammate who can't list a bundle's folder can't upgrade, remove or show that bundle, and gets exit code 3.
-- **Shared folders can't overlap.** A folder is shared while it has `.lodge/receipts.json`. An install or its dry run is refused, and names the other shared folder, in two cases:
+- **Shared folders can't overlap.** A folder is shared while it has `.lodge/receipts.json`. An install, an adoption or a dry run of either is refused, and names the other shared folder, in two cases:
   - FOLDER isn't shared yet, and a folder above its real place is. Lodge only looks there, and a folder that it can't look in doesn't count.
   - A bundle ships a folder that's shared, either as staged or where it would land.
+
+## Moving in
+
+If the shared folder was filled by hand, an install takes all that's there for yours, and never replaces or removes it. So first stage the version that you copied, and adopt it:
+
+    $ mkdir -p ours/bin ours/etc ours/attic fmt1/bin fmt1/doc fmt1/etc
+    $ echo v1 > fmt1/bin/fmt; echo help > fmt1/doc/fmt.txt; echo width=80 > fmt1/etc/fmt.conf
+    $ cp fmt1/bin/fmt ours/bin; echo width=120 > ours/etc/fmt.conf
+    $ touch ours/bin/oldtool ours/attic/a.txt ours/attic/b.txt
+    $ lodge adopt ours --bundle fmt fmt1
+    adopted bin/fmt
+    missing doc/fmt.txt
+    kept etc/fmt.conf: it differs
+    fmt: adopted
+
+    $ lodge leftovers ours
+    attic/: 2 files
+    bin/oldtool
+    total: 3 files
+
+Then install and remove as usual. An adoption only writes receipts, and your folders stay yours, so no removal takes them away.
+
+| `adopt` says | From then on |
+|-|-|
+| `adopted PATH` | It has the staged contents and mode, or the staged target. It's replaced and removed as if lodge had installed it |
+| `kept PATH: it differs`, or `only its mode differs` | It's an edit of that version, and gets a `.new` copy when the bundle's version of it changes |
+| `kept PATH: lodge can't read it` | It's a file that lodge didn't put there, until an adoption can read it |
+| `missing PATH` | The next install adds it |
+
+- **If you've already installed over your copy,** adopt the version that's installed. Only the files that `show` calls `not put there by lodge` are judged. A bundle whose receipts don't change is `up to date`.
+- **An adoption is refused** if a bundle isn't installed and none of its files would be adopted, if another version of it is installed, or if it's unfit to install. There's no `--take-from`.
+
+`leftovers` only reads, follows no link, skips `.lodge` at the top, and works with nothing installed. A bundle's edited files and `.new` copies aren't listed.
+
+| `leftovers` says | For |
+|-|-|
+| `PATH/: N files` | A folder that no bundle ships. That counts all but folders, at any depth |
+| `PATH: not adopted by NAME` | A file that NAME ships, but that lodge didn't put there |
+| `PATH` | Any other file with no receipt |
+| `PATH/: can't be read` | A folder that you may not list. What's in it isn't in the total |
 
 ## Limits
 
@@ -70,7 +112,7 @@ A bundle is a name, and a staged folder of files, folders and symbolic links tha
 
 ## What's proved
 
-Every change is planned first, from the receipts, the bundles and a survey of the disk. These hold for every plan, taking the survey and the receipts as true:
+Every change is planned first, from the receipts, the bundles and a survey of the disk. These hold for every plan of an install or a removal, taking the survey and the receipts as true:
 - **One owner.** Each file that an incoming bundle ships is recorded as that bundle's alone, with that version, and every file that a step writes has a receipt. The bundle has no other receipts, apart from those of its `.new` copies.
 - **Your files.** No step replaces or removes a file, unless it has just the contents and mode on its receipt. Your file is still yours by the new receipts, so the next change spares it too. A file that lodge couldn't read is spared as well, but if lodge once wrote it, and it turns out to equal the new version, it counts as the bundle's.
 - **New versions.** After the last step, a file that was missing or unedited is the new version. For any other, the new version is at its path or in the same folder, unless that version is the one shipped last time and no untouched copy of it is waiting.
@@ -81,13 +123,20 @@ Every change is planned first, from the receipts, the bundles and a survey of th
 - **Unreadable files.** If the survey marks a file as unreadable, neither a plan nor `show` takes it for edited, and a plan gives that reason for no other file. The marking and the report's words are only tested.
 - **Which bundles changed.** A bundle counts as unchanged exactly when its receipts stay the same, and after the last step each of its files, `.new` copies and folders is as it was found. Turning that into its closing line is only tested.
 
+On the same terms, these hold for every adoption:
+- **Only receipts.** It has no steps, and no folder is newly recorded as created.
+- **Your files.** Your file becomes a bundle's exactly when it's found to be adopted. Every new receipt has just the contents and mode that the bundle ships, so by the rules above a file that differs is spared. A path that was unreadable or missing is recorded as yours, whatever turns up there.
+- **One owner.** Each shipped file is recorded as that bundle's alone. No receipt is lost or changes its bundle or version, and one only changes if it's an adopted bundle's and `show` calls its file `not put there by lodge`.
+
+The lines of `leftovers` stand for just as many files as it found that are no bundle's. Finding the files, which line counts each, and printing the total are only tested.
+
 And of carrying a plan out:
 - No step is taken before the journal is saved. The steps are taken once each and in order, and the change is only committed when all of them have succeeded.
 - Outside `.lodge`, a path is only moved into `.lodge`, swapped with something there, or filled by a rename that refuses to overwrite.
 - Nothing is written or deleted but `.lodge`, what's in it, and the mark `.lodge.made-by-lodge`. `.lodge` itself is only removed if it's empty and that mark was found.
 - A step's new folder is made with the mode that was planned for it.
-- `list`, `show` and a dry run never open the shared folder to edit.
-- No change is planned, even in a dry run, until it has passed the check for other shared folders. That the check finds them is only tested.
+- `list`, `show`, `leftovers` and a dry run never open the shared folder to edit.
+- No change or adoption is planned, even in a dry run, until it has passed the check for other shared folders. That the check finds them is only tested.
 
 Those are about the calls that lodge makes, and trust the library and Linux to do as they're asked. None of the proofs says that a fair change is accepted.
 
@@ -98,7 +147,9 @@ Each step checks that its path holds what the plan expects, and checks again aft
 ## What's only tested
 
 - Reading, hashing and copying files, that the survey misses nothing, and that the receipts that are saved are the plan's.
-- That a fair change is accepted, that a bundle's folders are made, the name of a `.new` file, and the words of each report, including whether a kept file was edited or was never lodge's. The files and the report of each change are compared with a plain model. That's done for random histories of three bundles, with links, modes, edits, unreadable files and people's own folders, and for every state that six small sets of actions can reach.
+- That a fair change is accepted, that a bundle's folders are made, the name of a `.new` file, and the words of each report, including whether a kept file was edited or was never lodge's. The files and the report of each change are compared with a plain model. That's done for random histories of three bundles, with links, modes, edits, unreadable files and people's own folders, and for every state that eight small sets of actions can reach.
+- When an adoption is refused, which files it judges, and its report. That and the whole report of `leftovers` are compared with the model too, in those same histories. Folders that can't be listed, and the order of names that aren't UTF-8, are tested by examples.
+- That an adoption changes no file and is all or nothing, with a simulated kill, power cut or disk failure.
 - That a change is all or nothing, with a simulated kill, power cut or disk failure at its file operations, with a power cut during the recovery from a kill, and with a recovery that finds files open or unreadable.
 - That an edit survives at any moment of a change or an undo, on disks that can and can't swap two names, and after a crash.
 - That overlapping installs are refused and others accepted, for every pair and for random histories of installs and removals in folders that are nested, side by side or reached by links.
@@ -106,6 +157,6 @@ Each step checks that its path holds what the plan expects, and checks again aft
 - That what someone keeps in `.lodge` is left alone.
 - That someone's file that keeps changing doesn't hold up a command, and that a dry run gives the real run's report or refusal.
 - That runs at the same time take turns, and that a signal doesn't stop a change halfway, even one that fails and is being undone.
-- The built program, on a real disk, with 10,000 files. By hand, 100,000 small files took about 8 s to install and 20 s to upgrade, in 170 MB.
+- The built program, on a real disk, with 10,000 files. By hand, 100,000 small files took about 8 s to install and 20 s to upgrade, in 170 MB, and 4 s to adopt. `leftovers` counted a million files in 2 s and 100 MB.
 
-Use by several Unix users is only tested by way of files that can't be read, on a simulated disk.
+Use by several Unix users is only tested by way of files and folders that can't be read, on a simulated disk.
