@@ -1,12 +1,11 @@
 # Notes
 
 ## Open questions
-1. **Is a file that I put at a `missing` path after an adoption the bundle's?** The ticket says that being `adopted` is the one new way for my file to become replaceable. So it's a file that lodge didn't put there, even if it's identical, until I adopt again.
-2. **Should `leftovers` list what people keep in .lodge, such as rescued edits?** It takes that whole folder for lodge's own records, and doesn't look in it.
+1. **Where does my file go if PATH.old is taken?** The ticket doesn't say, and doesn't list it as a refusal. Overwriting would break rule 2, so it goes to PATH.old.2 and so on, and the line says which. A name that a bundle ships counts as taken even if it's missing.
 
 ## Rules that must always hold
 1. No file belongs to two bundles at once.
-2. A file that I edited, or put there myself, is never overwritten or removed, unless I've adopted it as a bundle's. But a write through another user's already open file can be lost.
+2. A file that I edited, or put there myself, is never overwritten or removed, unless I've adopted it as a bundle's. `accept` only moves it. But a write through another user's already open file can be lost.
 3. When my file is in the way of a new version, that version is placed beside it.
 4. A folder that was there before is never deleted. Folders are known by path.
 5. Changing one bundle doesn't disturb another, unless I ask to take over its files.
@@ -18,6 +17,8 @@
 11. A file is never called edited merely because I may not read it.
 12. Adopting changes none of my files or folders, and never lets a later command replace or remove a file that differs from what its bundle shipped, or a folder that lodge didn't create.
 13. Every file that `leftovers` can reach is either a bundle's or counted exactly once.
+14. An accepted file is just the version that its bundle shipped, and is upgraded and removed as if lodge had installed it.
+15. All of the paths that I name are accepted, or none is.
 
 ## Other rules
 - A new mode is an edit, so an upgrade never opens up a settings file that someone made private. A new owner or time isn't.
@@ -28,7 +29,7 @@
 - A new version goes to NAME.new, or to NAME.new.2 and so on if that's taken. NAME is only shortened to fit in 255 bytes. It belongs to the bundle, so it's upgraded and removed with it, unless it's edited too.
 - An edit that happens to equal the next version still counts as someone's file.
 - A bundle's file that someone deleted comes back at the next install.
-- After someone accepts, edits or deletes a `.new` copy, the next install of its bundle says `upgraded`, even of the same version, since the receipt changes.
+- After someone accepts a `.new` copy by hand, or edits or deletes it, the next install of its bundle says `upgraded`, even of the same version, since the receipt changes.
 - A file that stays after its bundle drops it is forgotten, and is its editor's from then on. So is a folder that stays because of what's in it.
 - A folder that lodge created goes when the last bundle that ships it does. Folders are known by path, so an empty one that someone puts in the place of a created one goes too.
 - A change is refused if a bundle needs a folder where someone has a file or a link. No link in the shared folder is followed, even to a folder.
@@ -50,7 +51,13 @@
 - A removal on a full disk fails and changes nothing.
 - If the disk fails just as the receipts are saved, the exit code is 3 though the change may have been made. It's whole either way, and `show` tells which.
 - An adoption compares a file with what an install would write. So a copy with a set-user-ID, set-group-ID or sticky bit differs in its mode, even if the staged file has that bit.
+- A file that I put at a `missing` path after an adoption stays mine, even if it's identical, until I adopt again.
 - A file that's unreadable or missing at an adoption counts as having had that version, so it only gets a `.new` copy when the bundle's version of it changes.
 - If an adoption can't read a file that has a `.new` copy waiting, moving the copy over it no longer accepts it, until a later adoption can read it. That changes its receipt, so the bundle is called `adopted`.
 - An adoption that's unfit to install is refused for that, and not as "nothing to adopt".
 - To `leftovers`, a folder in the place of a bundle's file is one that no bundle ships, and a folder that can't be listed gets no count. Counts have commas, as in `list`.
+- `leftovers` doesn't look in the top .lodge, so it doesn't list rescued edits.
+- `accept` moves my file to a name that's no bundle's, with its owner, times and mode. The name is only shortened to fit in 255 bytes. My file moves even if it equals the new version, unless `show` calls it `as installed`.
+- A `.new` copy that's edited, missing or unreadable isn't waiting, so `accept` says "no new version". It refuses a file that keeps changing, as one that it can't read.
+- `show` prints a control character, or a byte that isn't UTF-8, as U+FFFD. `accept` takes that spelling or the real one, but refuses a spelling that could be either of two files with copies.
+- If an `accept` is undone after someone has changed PATH or PATH.old, both stay as they are. If my file hadn't reached PATH.old, it goes there, or to .lodge/rescued/ if that's taken, with a warning.
