@@ -2,7 +2,7 @@
 //
 // 1. The work folder is marked and made. A slot for each step is written there, then the new
 //    receipts, and last of all the journal.
-// 2. The steps are taken.
+// 2. The steps are taken. Then each file that one saves moves from its slot to its new name.
 // 3. The new receipts are renamed into place, which commits the change.
 // 4. `settle` removes the work folder. If there was no commit, it undoes the steps first.
 import file_changes
@@ -71,7 +71,8 @@ pub fn carry_out(shared: io.Folder, plan: Plan, sources: Map<Text, io.Folder>) {
 
   // The new receipts don't replace the old until all of this plan's steps have been taken.
   claim before take_steps(_, steps) { steps == plan.steps }
-  claim before commit(_) { take_steps returned _ }
+  claim before save_files(_, steps) { steps == plan.steps and take_steps returned _ }
+  claim before commit(_) { take_steps returned _ and save_files returned _ }
   claim if succeeds { commit returned _ }
 
   settle_on_failure(shared, () => prepare(shared, plan, sources))
@@ -79,6 +80,7 @@ pub fn carry_out(shared: io.Folder, plan: Plan, sources: Map<Text, io.Folder>) {
   // Stopping the steps or their undo would leave people with half an upgrade until the next run.
   sockets.ignore_signals([:int, :term, :hup], () => settle_on_failure(shared, () => {
     take_steps(shared, plan.steps)
+    save_files(shared, plan.steps)
     commit(shared)
   }))
 
@@ -120,6 +122,24 @@ fn take_steps(shared: io.Folder, steps: [Step]) {
 
     sync_wave(shared, steps, wave)
   }
+}
+
+fn save_files(shared: io.Folder, steps: [Step]) {
+  for_each_saved(shared, steps, (index, name) => {
+    moves.take_step(shared, moves.saving(steps[index], name), slot(index))
+  })
+}
+
+// Passes `move` the index and the new name of each step that saves a file, and then syncs.
+fn for_each_saved<E>(shared: io.Folder, steps: [Step], move: fn(Int, Str) fails E) {
+  var wave = List<Int>()
+  for index, step in steps {
+    name = step.saved_as else continue
+    move(index, name)
+    wave.push(index)
+  }
+
+  if not wave.is_empty() { sync_wave(shared, steps, wave) }
 }
 
 fn commit(shared: io.Folder) { shared.rename(new_receipts_file, names.receipts) }
@@ -217,8 +237,20 @@ fn remove_work(shared: io.Folder) {
 // If a file can't be checked, it undoes the rest and then fails, so that a later run can finish.
 fn undo(shared: io.Folder, steps: [Step]) {
   var unchecked: moves.Unchecked? = none
+
+  // A path keeps its new version if there's no saved file to put back there.
+  var skipped = Set<Text>()
+  for_each_saved(shared, steps, (index, name) => {
+    moves.undo_saving(shared, steps[index], name, slot(index)) catch moves.Unchecked(e) {
+      unchecked = e
+    }
+
+    if not shared.exists(slot(index)) { skipped.add(steps[index].path) }
+  })
+
   for wave in waves(steps).reversed() {
     for index in wave {
+      if skipped.has(steps[index].path) { continue }
       moves.undo_step(shared, steps[index], slot(index)) catch moves.Unchecked(e) { unchecked = e }
     }
 
@@ -236,9 +268,12 @@ fn rescue_edits(shared: io.Folder, steps: [Step]) {
   for index, step in steps {
     for held in [slot(index), moves.spare_slot(slot(index))] {
       if not filled.has(held) { continue }
-      if moves.is_intact(shared, held, step.before) or moves.is_intact(shared, held, step.after) {
+      if moves.is_intact(shared, held, step.before) {
+        if step.saved_as is some(name) { save_stranded(shared, held, step.path, name) }
         continue
       }
+
+      if moves.is_intact(shared, held, step.after) { continue }
 
       if disk.may_hide(shared, held, step.before) or disk.may_hide(shared, held, step.after) {
         fail moves.Unchecked { path: held }
@@ -257,6 +292,13 @@ fn rescue(shared: io.Folder, held: Str, path: Str) {
     message += ". That edit is now in {set_aside(shared, held)}"
   }
 
+  Log.line("lodge: {system.unquoted_line(message)}")
+}
+
+// An undo couldn't put someone's file back at `path`, since that has been changed.
+fn save_stranded(shared: io.Folder, held: Str, path: Str, name: Str) {
+  place: Text = if moves.move_if_free(shared, held, name) { name } else { set_aside(shared, held) }
+  message = "{path} has changed since, so the file that you had there is now {place}"
   Log.line("lodge: {system.unquoted_line(message)}")
 }
 

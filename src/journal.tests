@@ -22,6 +22,7 @@ fn plan_version(top: io.Folder, text: Str) -> Plan {
 fn stop_before_settling(top: io.Folder, planned: Plan) {
   prepare(top, planned, sources())
   take_steps(top, planned.steps)
+  save_files(top, planned.steps)
   commit(top)
 }
 
@@ -122,6 +123,69 @@ test "a removed file that comes back with a late edit is explained" with Log = F
   settle(top)
   expect top.read_text("conf") == "1 and mine"
   expect Log.lines == ["lodge: conf was edited as it was being moved, so it has been put back"]
+}
+
+// Plans to replace my conf with version 2, and to save mine as conf.old.
+fn plan_to_save(top: io.Folder) -> Plan {
+  var planned = plan_version(top, "2")
+  top.save("conf", "mine")
+  planned.steps[1].before = disk.look(top, "conf")
+  planned.steps[1].saved_as = "conf.old"
+  planned
+}
+
+// Carries out that plan as a run would that was killed before it committed.
+fn stop_before_committing(top: io.Folder, has_saved: Bool) {
+  Fs.supports_swaps = each(true, false)
+  planned = plan_to_save(top)
+  prepare(top, planned, sources())
+  take_steps(top, planned.steps)
+  if has_saved { save_files(top, planned.steps) }
+}
+
+test "a step saves the very file that it replaces" {
+  top = with_version_1()
+  planned = plan_to_save(top)
+  mine = top.stat("conf")
+  carry_out(top, planned, sources())
+  expect top.read_text("conf") == "2" and top.stat("conf.old") == mine
+}
+
+test "an undo brings a saved file back" {
+  top = with_version_1()
+  stop_before_committing(top, has_saved: each(false, true))
+  settle(top)
+  expect top.read_text("conf") == "mine" and not top.exists("conf.old")
+}
+
+test "it leaves a file that has taken the saved one's name, even an equal one" {
+  top = with_version_1()
+  planned = plan_to_save(top)
+  text = each("mine", "another")
+  top.save("conf.old", text)
+  expect carry_out(top, planned, sources()) fails disk.Disturbed { path: "conf.old" }
+  expect top.read_text("conf") == "mine" and top.read_text("conf.old") == text
+}
+
+test "it leaves the new version in place if the saved file has been edited" {
+  top = with_version_1()
+  stop_before_committing(top, has_saved: true)
+  top.save("conf.old", "mine, edited")
+  settle(top)
+  expect top.read_text("conf") == "2" and top.read_text("conf.old") == "mine, edited"
+}
+
+test "a saved file that can't go back isn't cleared away" with Log = FakeLog.new() {
+  (has_saved, place) = each((true, "conf.old"), (false, "conf.old"), (false, ".lodge/rescued/1"))
+  top = with_version_1()
+  stop_before_committing(top, has_saved)
+  top.save("conf", "later")
+  if place != "conf.old" { top.save("conf.old", "another") }
+  settle(top)
+  expect top.read_text("conf") == "later" and top.read_text(place) == "mine"
+  expect Log.lines.has(
+    "lodge: conf has changed since, so the file that you had there is now {place}"
+  )
 }
 
 // The built program left these when it was killed in a removal. Only the hashes are shortened.

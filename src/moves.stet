@@ -67,6 +67,19 @@ pub fn undo_step(shared: io.Folder, step: Step, slot: Str) {
   }
 }
 
+// The second half of a step that saves someone's file, which takes it from the slot to `name`.
+pub fn saving(step: Step, name: Str) -> Step {
+  Step { path: name, before: :nothing, after: step.before }
+}
+
+// Brings a saved file back to its slot, unless someone has changed it since. It's safe to repeat.
+pub fn undo_saving(shared: io.Folder, step: Step, name: Str, slot: Str) {
+  mend_half_trade(shared, slot, step.path)
+  if not shared.exists(slot) or is_same_file(shared, slot, name) {
+    undo_step(shared, saving(step, name), slot)
+  }
+}
+
 // Leaves the slot and the path as they'd be either before or after a trade that was cut short.
 fn mend_half_trade(shared: io.Folder, slot: Str, path: Str) {
   spare = spare_slot(slot)

@@ -11,7 +11,9 @@ pub data Survey { things: Map<Text, Thing> = Map() }
 
 pub fn Survey.at(self, path: Str) -> Thing { @things.get(path) else :nothing }
 
-pub data Step { path: Text, before: Thing, after: Thing }
+// With `saved_as`, what leaves the path is someone's, and moves to that name in the same folder.
+// `before` and `after` have to differ, since that's how an undo tells whether the step was taken.
+pub data Step { path: Text, before: Thing, after: Thing, saved_as: Text? = none }
 
 // Why a path stays as it is, when the change would otherwise have replaced or removed it.
 pub type Reason =
