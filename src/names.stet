@@ -6,6 +6,8 @@ pub const state_mark = ".lodge.made-by-lodge"  // says that the installer made t
 pub const receipts = ".lodge/receipts.json"    // a folder is shared while it has this
 const max_name_bytes = 255                     // Linux's limit
 
+pub type Version = new | old
+
 // Returns the folder that holds `path`, and its name there.
 pub fn split(path: Str) -> (Str, Str) {
   at = path.find_last('/') else return ("", path)
@@ -23,12 +25,12 @@ pub fn join(folder: Str, name: Str) -> Text {
 // All of `path` up to and including its last slash.
 pub spec fn folder_part(path: Str) -> [u8] { path.bytes[..(path.find_last('/') else -1) + 1] }
 
-// The names to try for a file's new version: app.conf.new, then app.conf.new.2, and so on.
-pub fn beside(path: Str, attempt: Int) -> Text {
+// The names to try for another version of a file: app.conf.new, then app.conf.new.2, and so on.
+pub fn beside(path: Str, attempt: Int, version: Version = :new) -> Text {
   claim folder_part(result) == folder_part(path)
 
   name = split(path).1
-  suffix = if attempt == 1 { ".new" } else { ".new.{attempt}" }
+  suffix = if attempt == 1 { ".{version.name}" } else { ".{version.name}.{attempt}" }
   "{path[..path.size - name.size]}{shorten(name, max_name_bytes - suffix.size)}{suffix}"
 }
 
@@ -41,6 +43,7 @@ fn shorten(name: Str, max_bytes: Int) -> Str {
 
 expect beside("etc/a.conf", 1) == "etc/a.conf.new"
 expect beside("a.conf", 2) == "a.conf.new.2"
+expect beside("a.conf", 2, :old) == "a.conf.old.2"
 expect beside("é".repeat(127), 1) == "{"é".repeat(125)}.new"
 expect split("a/b/c") == ("a/b", "c")
 expect split("a") == ("", "a")

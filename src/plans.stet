@@ -31,6 +31,7 @@ pub data Kept { path: Text, reason: Reason, new_version_at: Text? = none }
 pub data Plan {
   steps: List<Step> = [],
   folder_modes: Map<Text, Permissions> = Map(),  // for each folder that a step makes
+  copies: Map<Text, Text> = Map(),  // for each file that's accepted, the copy to write it from
   kept: List<Kept> = [],
   ledger: Ledger,
 }
