@@ -1,5 +1,6 @@
 // The commands that change a shared folder. Each holds its lock.
 import io
+import ./acceptances
 import ./adoptions
 import ./disk
 import ./journal
@@ -40,4 +41,16 @@ pub fn adopt(folder: Path, request: Request) -> Text {
   adoption = adoptions.plan(ledger, request, disk.survey(shared, ledger, request))
   if not adoption.plan.is_idle(ledger) { journal.carry_out(shared, adoption.plan, Map()) }
   reports.describe_adoption(ledger, request, adoption)
+}
+
+// Returns the report to print.
+pub fn accept(folder: Path, paths: Set<Text>) -> Text {
+  shared = io.Folder.open_to_edit(folder)
+  _lock = shared.lock()
+  journal.settle(shared)
+
+  ledger = journal.load_ledger(shared)
+  plan = acceptances.plan(ledger, paths, disk.survey_copies(shared, ledger, paths))
+  journal.carry_out(shared, plan, Map())
+  reports.describe_acceptance(plan)
 }

@@ -126,6 +126,25 @@ pub fn survey(shared: io.Folder, ledger: Ledger, request: Request) -> Survey {
     files.extend(bundle.files.keys())
   }
 
+  survey_folders(shared, folders, files)
+}
+
+// Reads those of `paths` that have a copy on record, and their copies. It only lists the folders
+// that lead to them, so a path that no bundle ships never reaches the disk.
+pub fn survey_copies(shared: io.Folder, ledger: Ledger, paths: Set<Text>) -> Survey {
+  var folders = Set.of<Text>([""]), files = Set<Text>()
+  for waiting, receipt in ledger.files {
+    if receipt.standing is :beside(path) and paths.has(path) {
+      files.extend([path, waiting])
+      var folder = names.parent(path)
+      while folders.add(folder) { folder = names.parent(folder) }
+    }
+  }
+
+  survey_folders(shared, folders, files)
+}
+
+fn survey_folders(shared: io.Folder, folders: Set<Text>, files: Set<Text>) -> Survey {
   var found = Survey {}
   for folder in folders.keys().sorted() {
     if folder != "" and found.at(folder) is not :folder { continue }

@@ -4,6 +4,7 @@ import file_changes
 import file_details
 import io
 import system
+import ./acceptances
 import ./adoptions
 import ./changes
 import ./disk
@@ -94,6 +95,7 @@ const report_lost: u8 = 4
 type Command =
   | install(folder: cli.File, Install)              // install or upgrade bundles, all or none
   | adopt(folder: cli.File, Adopt)                  // take on bundles that were copied by hand
+  | accept(folder: cli.File, paths: Paths, Accept)  // put new versions in place of your files
   | remove(folder: cli.File, names: Names, Remove)  // remove bundles, and explain what stays
   | list(folder: cli.File)                          // list the installed bundles
   | show(folder: cli.File, name: Name)              // compare a bundle's receipt with what's there
@@ -111,12 +113,17 @@ data Adopt {
   dry_run: Bool,                    // say what would happen, and change nothing
 } where bundles.size > 0, "--bundle NAME STAGED is needed"
 
+data Accept {
+  dry_run: Bool,  // say what would happen, and change nothing
+}
+
 data Remove {
   dry_run: Bool,  // say what would happen, and change nothing
 }
 
 type Name = Text where is_name(it), "has to be a letter or a digit, and then those or . _ + -"
 type Names = List<Name> where it.size > 0
+type Paths = List<Text> where it.size > 0
 
 type BadSource = named_twice(name: Text) | holds_target(staged: Text)
 
@@ -159,6 +166,7 @@ spec fn only_reads(command: Command) -> Bool {
   match command {
     :install(_, options) => options.dry_run
     :adopt(_, options) => options.dry_run
+    :accept(_, _, options) => options.dry_run
     :remove(_, _, options) => options.dry_run
     :list(_) | :show(_, _) | :leftovers(_) => true
     :recover(_) => false
@@ -187,6 +195,11 @@ fn run(command: Command) -> Text {
       } else {
         changes.adopt(folder.path(), request)
       }
+    }
+    :accept(folder, paths, options) => if options.dry_run {
+      views.preview_acceptance(folder.path(), Set.of(paths))
+    } else {
+      changes.accept(folder.path(), Set.of(paths))
     }
     :remove(folder, names, options) =>
       change_or_preview(folder.path(), Request { leaving: Set.of(names) }, Map(), options.dry_run)
@@ -221,6 +234,7 @@ fn main() -> u8 {
       ownership.Conflict(conflict) => (refused, "{conflict}")
       plans.Blocked(blocked) => (refused, "{blocked}")
       adoptions.Refusal(refusal) => (refused, "{refusal}")
+      acceptances.Refusal(refusal) => (refused, "{refusal}")
       disk.Disturbed(disturbed) => (refused, "{disturbed}")
       moves.Unchecked(unchecked) => (refused, "{unchecked}")
       views.Unsettled(unsettled) => (refused, "{unsettled}")

@@ -81,6 +81,15 @@ fn describe_finding(path: Str, finding: Finding) -> Text {
   }
 }
 
+pub fn describe_acceptance(plan: Plan) -> Text {
+  var lines = Map.of(in_byte_order(plan.copies.keys()), path => (path, "accepted {path}"))
+  for step in plan.steps {
+    if step.saved_as is some(name) { lines[step.path].add(", and yours is {name}") }
+  }
+
+  printable(lines.values())
+}
+
 // As text, a name that isn't UTF-8 would sort by the escapes for its bytes.
 fn in_byte_order(paths: [Text]) -> List<Text> {
   paths.sorted_by(path => system.raw_name_bytes(path))

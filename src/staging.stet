@@ -30,6 +30,14 @@ pub fn fill_slot(
     :nothing | :other | :unreadable => {}
     :folder => shared.make_folders(slot, mode: plan.folder_modes[step.path], durable: false)
     :file(:link(target)) => make_link(shared, slot, target)
+    :file(:regular(_, mode)) if plan.copies.get(step.path) is some(waiting) => {
+      copy_file(shared.open(waiting), shared, slot, mode) catch e {
+        if disk.look(shared, waiting) == step.after { fail e }
+        fail disk.Disturbed { path: waiting }
+      }
+
+      if disk.look(shared, slot) != step.after { fail disk.Disturbed { path: waiting } }
+    }
     :file(:regular(_, mode)) => {
       receipt = plan.ledger.files[step.path]
       source = sources[receipt.bundle]

@@ -1,5 +1,6 @@
 // The commands that only read a shared folder. Each returns the report to print.
 import io
+import ./acceptances
 import ./adoptions
 import ./disk
 import ./journal
@@ -52,6 +53,14 @@ pub fn preview_adoption(folder: Path, request: Request) -> Text {
     adoption = adoptions.plan(ledger, request, disk.survey(shared, ledger, request))
     if not adoption.plan.is_idle(ledger) { journal.check_names_are_free(shared) }
     "{reports.describe_adoption(ledger, request, adoption)}{dry_run_notice}"
+  })
+}
+
+pub fn preview_acceptance(folder: Path, paths: Set<Text>) -> Text {
+  with_ledger(folder, (shared, ledger) => {
+    plan = acceptances.plan(ledger, paths, disk.survey_copies(shared, ledger, paths))
+    journal.check_names_are_free(shared)
+    "{reports.describe_acceptance(plan)}{dry_run_notice}"
   })
 }
 
