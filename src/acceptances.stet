@@ -1,18 +1,46 @@
 // Works out the steps that put waiting versions in the place of people's files.
+import printf
 import ./contents { Thing }
 import ./names
 import ./plans { Plan, Step, Survey }
 import ./receipts { Ledger, Receipt, is_unedited }
 
-pub type Refusal = no_new_version(path: Text) | not_a_readable_file(path: Text)
+pub type Refusal =
+  | no_new_version(path: Text)
+  | not_a_readable_file(path: Text)
+  | ambiguous(spelling: Text)
 
 pub Refusal is Shown {
   fn text(self) -> Text {
     match self {
       :no_new_version(path) => "{path} has no new version waiting"
       :not_a_readable_file(path) => "{path} isn't a link or a file that lodge can read"
+      :ambiguous(spelling) => "{spelling} could be more than one file, so give its real name"
     }
   }
+}
+
+// Returns the paths that someone means. `show` can't print every name as it is, so a spelling that
+// has no receipt may stand for a file that has a copy on record.
+pub fn find_paths(ledger: Ledger, spellings: [Text]) -> Set<Text> {
+  var shown_as = Map<Text, List<Text>>()
+  for _, receipt in ledger.files {
+    if receipt.standing is :beside(path) {
+      shown_as.get_or_insert(printf.replace_control_chars(path), []).push(path)
+    }
+  }
+
+  var paths = Set<Text>()
+  for spelling in spellings {
+    if not ledger.files.has(spelling) and shown_as.get(spelling) is some(meant) {
+      [path] = meant else fail Refusal.ambiguous(spelling)
+      paths.add(path)
+    } else {
+      paths.add(spelling)
+    }
+  }
+
+  paths
 }
 
 pub fn plan(ledger: Ledger, paths: Set<Text>, survey: Survey) -> Plan {

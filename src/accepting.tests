@@ -149,6 +149,24 @@ test "only a path that's spelled as show prints it has a new version" with scena
   })
 }
 
+test "a name that show can't print is taken in either spelling, unless that could be two"
+    with scenarios {
+  with_a_copy(() => {
+    stage("b", ["a\u{1}=2", "b\u{1}=2", "b\u{2}=2"])
+    stage("top", ["a\u{1}=mine", "b\u{1}=mine", "b\u{2}=mine"])
+    _ = lodge("install top -b b b")
+    expect lodge("show top b").has("a\u{fffd}.new: the new version of a\u{fffd}")
+    expect_refusal("b\u{fffd}", "b\u{fffd} could be more than one file, so give its real name")
+    expect accept("a\u{fffd} b\u{2} a\u{1}") == [
+      "accepted a\u{fffd}, and yours is a\u{fffd}.old",
+      "accepted b\u{fffd}, and yours is b\u{fffd}.old",
+    ]
+
+    expect tree().filter(entry => entry.ends_with(".old=mine"))
+      == ["a\u{1}.old=mine", "b\u{2}.old=mine"]
+  })
+}
+
 test "a link in the place of the file's folder isn't followed" with scenarios {
   with_a_copy(() => {
     main_host().run_function(() => {

@@ -44,12 +44,13 @@ pub fn adopt(folder: Path, request: Request) -> Text {
 }
 
 // Returns the report to print.
-pub fn accept(folder: Path, paths: Set<Text>) -> Text {
+pub fn accept(folder: Path, spellings: [Text]) -> Text {
   shared = io.Folder.open_to_edit(folder)
   _lock = shared.lock()
   journal.settle(shared)
 
   ledger = journal.load_ledger(shared)
+  paths = acceptances.find_paths(ledger, spellings)
   plan = acceptances.plan(ledger, paths, disk.survey_copies(shared, ledger, paths))
   journal.carry_out(shared, plan, Map())
   reports.describe_acceptance(plan)

@@ -197,9 +197,9 @@ fn run(command: Command) -> Text {
       }
     }
     :accept(folder, paths, options) => if options.dry_run {
-      views.preview_acceptance(folder.path(), Set.of(paths))
+      views.preview_acceptance(folder.path(), paths)
     } else {
-      changes.accept(folder.path(), Set.of(paths))
+      changes.accept(folder.path(), paths)
     }
     :remove(folder, names, options) =>
       change_or_preview(folder.path(), Request { leaving: Set.of(names) }, Map(), options.dry_run)

@@ -56,8 +56,9 @@ pub fn preview_adoption(folder: Path, request: Request) -> Text {
   })
 }
 
-pub fn preview_acceptance(folder: Path, paths: Set<Text>) -> Text {
+pub fn preview_acceptance(folder: Path, spellings: [Text]) -> Text {
   with_ledger(folder, (shared, ledger) => {
+    paths = acceptances.find_paths(ledger, spellings)
     plan = acceptances.plan(ledger, paths, disk.survey_copies(shared, ledger, paths))
     journal.check_names_are_free(shared)
     "{reports.describe_acceptance(plan)}{dry_run_notice}"
