@@ -35,6 +35,7 @@ type Shape =
   | folder(Version)
   | deep_folder(Version)
   | f_new(Version)
+  | f_old(Version)
 
 fn Layout.tree(self) -> Tree {
   var entries: List<(Text, Item)> = match @rest {
@@ -44,6 +45,7 @@ fn Layout.tree(self) -> Tree {
     :folder(version) => [("d", :folder), ("d/f", version.item())]
     :deep_folder(version) => [("d", :folder), ("d/e", :folder), ("d/e/f", version.item())]
     :f_new(version) => [("f.new", version.item())]
+    :f_old(version) => [("f.old", version.item())]
   }
 
   if @f is some(version) { entries.push(("f", version.item())) }
@@ -53,6 +55,7 @@ fn Layout.tree(self) -> Tree {
 table Spot | path: Str {
   f        | "f"
   f_new    | "f.new"
+  f_old    | "f.old"
   d        | "d"
   in_d     | "d/f"
   in_d_new | "d/f.new"
@@ -74,7 +77,9 @@ type Action =
   | save_version(Spot, Version)
   | make_private(Spot)
   | make_unreadable(Spot)
-  | accept(Spot)
+  | accept(Spot)  // by hand
+  | run_accept(Spot)
+  | run_accept_all  // every file that has been given a copy
   | make_folder(Spot)
   | delete(Spot)
 
@@ -199,6 +204,32 @@ fn History.adopt(edit self, incoming: Map<Text, Tree>) {
   @model = next
 }
 
+fn History.accept(edit self, paths: [Text]) {
+  before = read_tree()
+  predicted = State { model: @model, tree: before }.accept(Set.of(paths))
+  receipts = Fs.files.get("top/.lodge/receipts.json").map(bytes => copy bytes)
+  printed = accept("top", paths) catch e {
+    expect predicted is none and e is acceptances.Refusal(_)
+    expect read_tree() == before and Fs.files.get("top/.lodge/receipts.json") == receipts
+    return
+  }
+
+  // This much has to hold even if the model shares a mistake with the program.
+  after = read_tree()
+  expect after.values().count(item => item == mine) == before.values().count(item => item == mine)
+  for path in paths {
+    name = @model.owner(path) else panic("a bundle ships each accepted file")
+    shown = views.show("top", name)
+    expect after.get(path) == @model.bundles[name][path]
+      and shown.lines().has("{path}: as installed")
+    expect not shown.contains("the new version of {path}\n")
+  }
+
+  (outcome, lines) = predicted else panic("the acceptance should have been refused")
+  expect after == outcome.tree and printed.lines().map(line => copy line) == lines
+  @model = outcome.model
+}
+
 // Someone copies in each part of `tree` that has a free place.
 fn History.copy_by_hand(edit self, tree: Tree) {
   for path, item in tree {
@@ -286,6 +317,8 @@ fn History.act(edit self, action: Action) {
       @overwrite(spot, none)
       io.Folder.open_to_edit("top").rename("{spot.path}.new", spot.path)
     }
+    :run_accept(spot) => @accept([spot.path])
+    :run_accept_all => if not @model.copies.is_empty() { @accept(@model.copies.values()) }
     :make_folder(spot) => @overwrite(spot, :folder)
     :delete(spot) => @overwrite(spot, none)
   }
@@ -327,6 +360,9 @@ fn check_every_history(actions: [Action]) {
 
       if not seen.add(state.key()) { continue }
       with Fs, Disk, FileInfo, FileControl = edit its_disk { check_leftovers(state) }
+
+      // Old files could pile up for ever.
+      if state.tree.any((path, _) => path.ends_with(".old.2")) { continue }
       pending.push(Branch { history: next, disk: its_disk })
     }
   }
@@ -429,5 +465,25 @@ test "every history of bundles that move in beside an installed one agrees with 
     :remove(:b),
     :save(:f),
     :delete(:d),
+  ])
+}
+
+test "every history of a file that's accepted agrees with the model" {
+  var actions: List<Action> = [:remove(:a), :run_accept(:f), :save(:f), :save_version(:f, :one)]
+  actions += [:make_unreadable(:f), :make_folder(:f), :delete(:f), :delete(:f_new)]
+  for version in [Version.one, :link] { actions.push(:install(:a, Layout { f: version })) }
+  check_every_history(actions)
+}
+
+test "every history of two bundles whose files are accepted together agrees with the model" {
+  check_every_history([
+    :install(:a, Layout { f: :one }),
+    :install(:b, Layout { f: none, rest: :f_old(:two) }),
+    :take_over(:b, Layout { f: :two }, donor: :a),
+    :run_accept_all,
+    :remove(:b),
+    :save(:f),
+    :save(:f_old),
+    :delete(:f_old),
   ])
 }

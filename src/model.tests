@@ -25,7 +25,7 @@ pub data State { model: Model, tree: Tree }
 fn has_file(tree: Tree, path: Str) -> Bool { tree.get(path) is some(item) and item is not :folder }
 
 // The bundle that ships a file at `path`, or whose new version was put there.
-fn Model.owner(self, path: Str) -> Text? {
+pub fn Model.owner(self, path: Str) -> Text? {
   for name, tree in @bundles {
     if has_file(tree, @copies.get(path) else path) { return name }
   }
@@ -118,15 +118,20 @@ fn State.place(edit self, path: Str, item: Item, earlier: Model, before: Tree) {
     earlier.copies.any((at, original) => original == path and earlier.is_lodges(at, before.get(at)))
   if @tree[path] == item or (is_known and not is_waiting) { return }
 
-  var at = "{path}.new", number = 1
-  while @tree.has(at) or @model.owner(at) is not none or @model.ships_folder(at) {
-    number += 1
-    at = "{path}.new.{number}"
-  }
-
+  at = @free_name("{path}.new")
   @tree[at] = item
   @model.copies[at] = path
   @model.written.add(at)
+}
+
+fn State.free_name(self, first_choice: Str) -> Text {
+  var at: Text = first_choice, number = 1
+  while @tree.has(at) or @model.owner(at) is not none or @model.ships_folder(at) {
+    number += 1
+    at = "{first_choice}.{number}"
+  }
+
+  at
 }
 
 // A line of a report, in each way that it may be worded.
@@ -292,6 +297,43 @@ fn adoption_line(path: Str, staged: Item, found: Item?) -> Text {
   }
 
   "kept {path}: it differs"
+}
+
+// The copy that `show` has to call the new version of `path`.
+fn State.waiting_copy(self, path: Str) -> Text? {
+  for at, original in @model.copies {
+    if original == path and has_file(@tree, at) and @model.is_lodges(at, @tree[at]) { return at }
+  }
+
+  none
+}
+
+// Returns the state after an acceptance, and the lines of its report, or none if it has to be
+// refused.
+pub fn State.accept(self, paths: Set<Text>) -> (State, List<Text>)? {
+  var next = copy self, lines = List<Text>()
+  for path in paths.keys().sorted() {
+    waiting = try @waiting_copy(path)
+    found = @tree.get(path)
+    if found is some(item) and (item is :folder or item.is_unreadable()) { return none }
+
+    var line = "accepted {path}"
+    if found is some(item) and not @model.is_lodges(path, item) {
+      at = next.free_name("{path}.old")
+      next.tree[at] = item
+      line += ", and yours is {at}"
+    }
+
+    lines.push(line)
+    next.tree[path] = try @model.version(path)
+    next.model.written.add(path)
+    next.model.lookalikes.swap_remove(path)
+    _ = next.tree.swap_remove(waiting)
+    _ = next.model.copies.swap_remove(waiting)
+    next.model.written.swap_remove(waiting)
+  }
+
+  (next, lines)
 }
 
 // The files that are no bundle's.
