@@ -77,12 +77,13 @@ fn read_link(folder: io.Folder, path: Str) -> Content {
 
 fn read_regular(folder: io.Folder, path: Str, mode_mask: Mode = 0o7777) -> Content {
   file = folder.open(path)
-  file.fail_if_changed(() => content_of(file, mode_mask))
+  file.fail_if_changed(() => content_of(file, mode_mask)) else fail file.error(:busy)
 }
 
-fn content_of(file: io.File, mode_mask: Mode = 0o7777) -> Content {
+// Returns none if the file got shorter as it was read, or the disk didn't answer.
+fn content_of(file: io.File, mode_mask: Mode = 0o7777) -> Content? {
   var hash = Sha256.new()
-  file.read_with(chunk => hash.add(chunk))
+  file.read_with(chunk => hash.add(chunk)) catch io.Error { reason: :busy, .. } { return none }
   :regular(codec.hex(hash.digest()), file_details.metadata_of(file).mode & mode_mask)
 }
 
@@ -207,6 +208,6 @@ fn survey_path(shared: io.Folder, path: Str, kind: system.FileKind) -> Thing {
 // A log may never hold still, so this goes by whether two more readings agree. Taking a file that
 // was only touched for an edited one would keep it from later upgrades.
 fn examine_busy(file: io.File) -> Thing {
-  first = content_of(file)
+  first = content_of(file) else return :other
   if content_of(file) == first { :file(first) } else { :other }
 }

@@ -416,6 +416,25 @@ test "a log that keeps changing doesn't hold up an adoption" with scenarios {
   })
 }
 
+test "a file that gets shorter at any moment doesn't fail a change" with scenarios {
+  var operation = 1, is_past_the_end = false
+  while not is_past_the_end {
+    with_bundles(:remove, () => {
+      (outcome, emptied) = sim.pause_at_file_operation(
+        operation,
+        1m,
+        () => run_command(Change.remove.arguments),
+        _ => { write_file("top/tool", "") },
+      )
+
+      is_past_the_end = emptied is none
+      expect outcome.exit_code is 0 | 1 and (is_past_the_end or read_file("top/tool") == "")
+    })
+
+    operation += 1
+  }
+}
+
 test "a file that keeps being written unchanged isn't taken for edited" with scenarios {
   with_bundles(:upgrade, () => {
     expect run_beside_writer(Change.install.arguments, _ => "1") == (0, "a: up to date\n")
