@@ -3,8 +3,8 @@ import file_details
 import io
 import sim
 import server/scenarios {
-  CommandResult, check_concurrent, main_host, power_loss, read_file, run_command, start_command,
-  write_file,
+  CommandResult, check_concurrent, main_host, power_loss, read_file, remove_file, run_command,
+  start_command, write_file,
 }
 import ./machine { lodge, make_folder, stage, tree, whole_tree }
 import ./main
@@ -505,4 +505,147 @@ test "an edit that reaches a file wherever it is, at any moment, is never kept i
 
     operation += 1
   }
+}
+
+const accept_all = "accept top earlier/conf tool x y/z/f"
+
+// New versions are waiting for my file, for one of mine that equals its new version, for one that's
+// missing and for one that's as installed.
+fn wait_for_acceptance(kind: DiskKind) {
+  stage("top", ["earlier/conf=before", "tool=1", "x=before", "y/z/f=before"])
+  main_host().run_function(() => file_details.chmod("top/tool", 0o200))
+  _ = lodge(Change.install.arguments)
+  main_host().run_function(() => file_details.chmod("top/tool", 0o644))
+  remove_file("top/x")
+  write_file("top/y/z/f", "1")
+  use_disk(kind)
+}
+
+const tree_accepted: List<Text> = [
+  "earlier", "earlier/conf=1", "earlier/conf.old=before", "tool=1", "tool.old=1", "x=1", "y", "y/z",
+  "y/z/f=1",
+]
+
+// Tells my two files from any copies of them.
+fn identify_mine(suffix: Str) -> List<Int?> {
+  main_host().run_function(() => {
+    top = io.Folder.open_to_read("top")
+    ["earlier/conf", "tool"].map(path => top.stat("{path}{suffix}")?.inode)
+  })
+}
+
+fn check_acceptance_faults(kind: DiskKind) {
+  with_bundles(:install, () => {
+    wait_for_acceptance(kind)
+    (before, mine) = (tree(), identify_mine(""))
+    exit_code = simulate(() => {
+      outcome = run_command(accept_all)
+      if outcome.exit_code != 0 { _ = run_command("recover top") }
+      outcome.exit_code
+    })
+
+    expect run_command("recover top").exit_code == 0
+    power_loss()
+    if tree() == before {
+      expect exit_code != 0 and identify_mine("") == mine
+      _ = lodge(accept_all)
+    }
+
+    expect tree() == tree_accepted and identify_mine(".old") == mine
+    expect lodge(Change.install.arguments) == ["a: up to date"]
+  })
+}
+
+test "whatever fails, an acceptance is for all its paths or none, and keeps my very files"
+    with scenarios {
+  set_time_limit(120s)
+  check_acceptance_faults(:ordinary)
+}
+
+test "so is an acceptance on a disk like NFS" with scenarios {
+  set_time_limit(120s)
+  check_acceptance_faults(:like_nfs)
+}
+
+fn has_text(text: Str) -> Bool { whole_tree().any(entry => entry.ends_with("={text}")) }
+
+test "what's saved after an acceptance has crashed survives the recovery, and so does my file"
+    with scenarios {
+  set_time_limit(120s)
+  with_bundles(:install, () => {
+    wait_for_acceptance(:ordinary)
+    _ = simulate(() => run_command("accept top earlier/conf"))
+    path = "top/earlier/conf{each("", ".new", ".old")}"
+    is_overwritten = read_file(path) == "before"
+    write_file(path, "later")
+    expect run_command("recover top").exit_code == 0
+    expect read_file(path) == "later" and (is_overwritten or has_text("before"))
+  })
+}
+
+// Kills an acceptance that has made all its moves.
+fn kill_before_commit() {
+  process = start_command("accept top earlier/conf")
+  while read_file("top/earlier/conf.old") is none { scenarios.wait(1ms) }
+  process.signal(:kill)
+  expect process.wait_for_exit(1m) is not none and read_file("top/.lodge/receipts.new") is not none
+}
+
+test "no moment of an acceptance or its undo loses my file, or one that's saved then"
+    with scenarios {
+  set_time_limit(120s)
+  (kind, is_undone) = (each(DiskKind.ordinary, :like_nfs), each(false, true))
+  path = "top/earlier/conf{each("", ".new", ".old")}"
+  var operation = 1, is_past_the_end = false
+  while not is_past_the_end {
+    with_bundles(:install, () => {
+      stage("top", ["earlier/conf=before"])
+      stage("small", ["earlier/conf=1"])
+      _ = lodge("install top -b a small")
+      use_disk(kind)
+      if is_undone { kill_before_commit() }
+      (outcome, is_overwritten) = sim.pause_at_file_operation(
+        operation,
+        1m,
+        () => run_command(if is_undone { "recover top" } else { "accept top earlier/conf" }),
+        _ => {
+          had = read_file(path)
+          write_file(path, "later")
+          had == "before"
+        },
+      )
+
+      is_past_the_end = is_overwritten is none
+
+      // Without a swap, any undo stops if its path is saved between two moves. The next finishes.
+      is_stopped =
+        is_undone and kind is :like_nfs and outcome.stderr.ends_with("conf: it already exists\n")
+      expect if is_stopped { outcome.exit_code == 3 } else { outcome.exit_code is 0 | 1 }
+      expect run_command("recover top").exit_code == 0
+      if is_overwritten is some(was) { expect has_text("later") and (was or has_text("before")) }
+    })
+
+    operation += 1
+  }
+}
+
+test "an acceptance and another command take turns" with scenarios {
+  set_time_limit(120s)
+  other = each("accept top tool", "install top -b a v2", "remove top a", "show top a")
+  scenarios.run(main.main, autostart: false, () => {
+    for (folder, text) in [("top", "mine"), ("v1", "1"), ("v2", "2")] {
+      stage(folder, ["tool={text}"])
+    }
+
+    _ = lodge("install top -b a v1")
+    check_concurrent("accept top tool", other)
+  })
+}
+
+test "a log that keeps changing isn't accepted" with scenarios {
+  with_bundles(:install, () => {
+    wait_for_acceptance(:ordinary)
+    expect run_beside_writer(accept_all, log_after) == (1, "")
+    expect read_file("top/x.new") == "1" and read_file("top/earlier/conf.old") is none
+  })
 }

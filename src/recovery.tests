@@ -72,25 +72,25 @@ fn kill_at_each_write<E>(
 
 fn check_two_failures(take start: FakeDisk, from: Str?, to: Str?) {
   if from is not none { change_to(edit start, from) }
+  check_work_twice_cut(start, (edit machine) => change_to(edit machine, to))
+}
+
+fn check_work_twice_cut<E>(take start: FakeDisk, work: fn(edit FakeDisk) fails E) {
   before = contents(edit start)
   var finished = copy start
-  change_to(edit finished, to)
+  work(edit finished)
   after = contents(edit finished)
 
   seed = each(0..4)  // This chooses which of the unsynced writes are lost. With 0, all are.
-  kill_at_each_write(
-    start,
-    (edit machine) => change_to(edit machine, to),
-    killed => {
-      kill_at_each_write(killed, recover, cut => {
-        var machine = copy cut
-        machine.restart(seed)
-        recover(edit machine)
-        now = contents(edit machine)
-        expect now == before or now == after
-      })
-    },
-  )
+  kill_at_each_write(start, work, killed => {
+    kill_at_each_write(killed, recover, cut => {
+      var machine = copy cut
+      machine.restart(seed)
+      recover(edit machine)
+      now = contents(edit machine)
+      expect now == before or now == after
+    })
+  })
 }
 
 test "an install is all or nothing, even if its recovery is cut short" {
@@ -106,6 +106,36 @@ test "so is an upgrade, on any disk" {
   machine.supports_swaps = can_swap
   machine.supports_new_renames = can_rename_new
   check_two_failures(machine, from: "v1", to: "v2")
+}
+
+// New versions are waiting for two of my files, and one of those equals its new version.
+fn disk_with_copies() -> FakeDisk {
+  var machine = staged_disk()
+  machine.write_file("top/tool", "mine")
+  machine.write_file("top/x", "v1/x")
+  set_mode(edit machine, "top/x", 0o200)
+  change_to(edit machine, "v1")
+  set_mode(edit machine, "top/x", 0o644)
+  machine
+}
+
+fn set_mode(edit machine: FakeDisk, path: Str, mode: Int) {
+  with Fs, Disk, FileInfo, FileControl = edit machine {
+    file_details.set_metadata(io.Folder.open_to_edit("."), path, mode: mode)
+  }
+}
+
+fn accept_both(edit machine: FakeDisk) {
+  with Fs, Disk, FileInfo, FileControl = edit machine { _ = changes.accept("top", ["tool", "x"]) }
+}
+
+test "so is an acceptance, on any disk" {
+  set_time_limit(120s)
+  var machine = disk_with_copies()
+  (can_swap, can_rename_new) = each((true, true), (false, true), (false, false))
+  machine.supports_swaps = can_swap
+  machine.supports_new_renames = can_rename_new
+  check_work_twice_cut(machine, accept_both)
 }
 
 // The disk that a kill leaves just after an upgrade has replaced `tool`.
@@ -139,9 +169,7 @@ test "an undo waits for a new file that's open for writing, and doesn't leave it
 // other users' modes, so this stands for a teammate's private file too.
 fn make_private(edit machine: FakeDisk, path: Str) {
   machine.ignores_modes = true
-  with Fs, Disk, FileInfo, FileControl = edit machine {
-    file_details.set_metadata(io.Folder.open_to_edit("."), path, mode: 0o200)
-  }
+  set_mode(edit machine, path, 0o200)
 }
 
 test "an undo waits for a user who can read the new file" {
@@ -202,4 +230,21 @@ test "a change is all or nothing, even if its first recovery can't check the fil
       expect whole_states.has(contents(edit machine))
     },
   )
+}
+
+test "an acceptance is all or nothing, even if its first recovery can't check the files" {
+  var start = disk_with_copies()
+  start.supports_swaps = each(true, false)
+  hindrance = each(Hindrance.open_files, :private_files("top/tool"))
+  if hindrance is :private_files(path) { make_private(edit start, path) }
+
+  var finished = copy start
+  accept_both(edit finished)
+  whole_states = [contents(edit start), contents(edit finished)]
+  kill_at_each_write(start, accept_both, killed => {
+    var machine = copy killed
+    try_to_recover(edit machine, hindrance)
+    recover(edit machine)
+    expect whole_states.has(contents(edit machine))
+  })
 }

@@ -43,3 +43,22 @@ diff -r -x .lodge v1 top
 test "$("$PROGRAM" leftovers top)" = "total: 0 files"
 "$PROGRAM" remove top big > /dev/null
 test "$("$PROGRAM" leftovers top | head -n 1)" = "lib/: 0 files"
+
+# Ten thousand versions are accepted at once. A kill among the last moves leaves all or none.
+rm -r top
+cp -a v1 top
+"$PROGRAM" install top -b big v2 > /dev/null
+paths=$("$PROGRAM" show top big | sed -n 's/.*: the new version of //p')
+"$PROGRAM" accept top $paths > /dev/null &
+acceptance=$!
+until test -e top/lib/1/1.old || ! kill -0 "$acceptance"; do sleep 0.01; done
+kill -KILL "$acceptance" || true
+wait "$acceptance" || true
+"$PROGRAM" recover top 2> err
+if grep -q undid err; then
+  diff -r -x .lodge -x '*.new' v1 top
+  test "$("$PROGRAM" accept top $paths | grep -c '\.old$')" = 10000
+fi
+diff -r -x .lodge -x '*.old' v2 top
+test "$(cat top/lib/*/*.old | grep -c '^1 ')" = 10000
+test "$("$PROGRAM" install top -b big v2)" = "big: up to date"
