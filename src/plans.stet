@@ -127,7 +127,7 @@ spec fn is_expendable(ledger: Ledger, request: Request, path: Str, thing: Thing)
 }
 
 // What `path` holds once all the steps have been taken, in order.
-spec fn left_at(steps: [Step], survey: Survey, path: Str) -> Thing {
+pub spec fn left_at(steps: [Step], survey: Survey, path: Str) -> Thing {
   at = steps.find_last_where(step => step.path == path) else return survey.at(path)
   steps[at].after
 }
