@@ -96,23 +96,27 @@ test "$(sed -n 's/.*z//p' out | tr -d '\n')" = 123
 expect_exit 0 adopt names/top -b a names/staged
 test "$(sed -n 's/.*z//p' out | tr -d '\n')" = 123
 
-# An acceptance moves the very file, whatever its name or mode. It waits for one that's open.
+# An acceptance moves the very file, whatever its name or mode. One that's open undoes it all.
 mkdir -p taken/staged taken/top
 odd=$(printf 'odd\377\nname')
-for name in "$odd" "$(printf 'raw\377')" "$long" -n; do
+raw=$(printf 'raw\377')
+for name in "$odd" "$raw" "$long" -n link; do
   echo new > "taken/staged/$name"
   echo mine > "taken/top/$name"
 done
 chmod 4700 "taken/top/$odd"
+ln -sf nowhere taken/top/link
 expect_exit 0 install taken/top -b a taken/staged
 mine=$(stat -c '%i %a %y' "taken/top/$odd")
 shown=$("$PROGRAM" show taken/top a | sed -n 's/.*the new version of odd/odd/p')
-expect_exit 1 accept taken/top -- "$shown" -n 3>> taken/top/-n
-expect_text err '-n has just changed, or is open for writing'
+expect_exit 1 accept taken/top link "$shown" "$raw" 3>> "taken/top/$raw"
+expect_text err 'has just changed, or is open for writing'
+test "$(readlink taken/top/link)" = nowhere
 test "$(stat -c '%i %a %y' "taken/top/$odd")" = "$mine"
-expect_exit 0 accept taken/top -- "$shown" "$(printf 'raw\377')" "$long" -n
+expect_exit 0 accept taken/top -- "$shown" "$raw" "$long" -n link
+test "$(readlink taken/top/link.old)" = nowhere
 test "$(stat -c '%i %a %y' "taken/top/$odd.old")" = "$mine"
-test "$(cat taken/top/*.old | grep -c mine)" = 4
+test "$(cat taken/top/[!l]*.old | grep -c mine)" = 4
 diff -r -x .lodge -x '*.old' taken/staged taken/top
 
 mkfifo v1/pipe
