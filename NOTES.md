@@ -60,4 +60,4 @@
 - `accept` moves my file to a name that's no bundle's, with its owner, times and mode. The name is only shortened to fit in 255 bytes. My file moves even if it equals the new version, unless `show` calls it `as installed`.
 - A `.new` copy that's edited, missing or unreadable isn't waiting, so `accept` says "no new version". It refuses a file that keeps changing, as one that it can't read.
 - `show` prints a control character, or a byte that isn't UTF-8, as U+FFFD. `accept` takes that spelling or the real one, but refuses a spelling that could be either of two files with copies.
-- If an `accept` is undone after someone has changed PATH or PATH.old, both stay as they are. If my file hadn't reached PATH.old, it goes there, or to .lodge/rescued/ if that's taken, with a warning.
+- If an `accept` is undone after someone has changed PATH or PATH.old, that change stays, and the copy comes back. If PATH was changed, my earlier file ends up at PATH.old, or in .lodge/rescued/ if that's taken, with a warning. If PATH.old was, PATH keeps the new version.

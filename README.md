@@ -36,19 +36,19 @@ A bundle is a name, and a staged folder of files, folders and symbolic links tha
 |-|-|
 | `install FOLDER --bundle NAME STAGED ...` | Installs or upgrades one bundle or several, all or none |
 | `adopt FOLDER --bundle NAME STAGED ...` | Writes receipts for bundles that were copied by hand, all or none |
+| `accept FOLDER PATH...` | Puts waiting new versions in the place of your files, all or none |
 | `remove FOLDER NAME...` | Removes bundles, and explains what stays |
 | `list FOLDER` | Lists the installed bundles |
 | `show FOLDER NAME` | Compares a bundle's receipt with what's there |
 | `leftovers FOLDER` | Lists what belongs to no bundle |
-| `recover FOLDER` | Undoes a change that was interrupted. `install`, `adopt` and `remove` do that first too |
+| `recover FOLDER` | Undoes a change that was interrupted. `install`, `adopt`, `accept` and `remove` do that first too |
 
-- `install`, `adopt` and `remove` take `--dry-run`.
+- `install`, `adopt`, `accept` and `remove` take `--dry-run`.
 - **Each `--bundle` of an install gets a closing line,** which speaks of that bundle alone:
   - `installed`, if it wasn't installed before.
   - `upgraded`, if the command added, replaced or removed any of its files, `.new` copies or folders, or changed its receipt. That includes a file that passes to it or from it, an edited file that it stops shipping, and a missing file that's put back. A missing folder counts for each bundle in the command that ships it.
   - `up to date` otherwise, even if its files are listed as kept, or an unchanged `.new` copy is still waiting.
 - **To pass a file to another bundle,** upgrade both in one command, with the file dropped from its old owner. Or install the new owner with `--take-from OLD`.
-- **To accept a new version,** move the `.new` file over your own. Later upgrades then replace it as usual.
 - **A file that you may not read** is kept as an edited one is, but the report says `lodge can't read it`, and `show` says `can't be read`. Ask its owner to run the command. A removal forgets the files that it keeps, so try `--dry-run` first.
 - **Exit codes:** 0 done, 1 refused, 2 a wrong command line, 3 a file couldn't be read or written, 4 done but the report couldn't be printed.
 - **The receipts** are in `FOLDER/.lodge/receipts.json`, which goes away with the last bundle. So does `.lodge`, if lodge made it and nothing else is in it. If several people install, give them a group, a set-group-ID folder and a umask of 002.
@@ -60,6 +60,20 @@ A bundle is a name, and a staged folder of files, folders and symbolic links tha
 - **Shared folders can't overlap.** A folder is shared while it has `.lodge/receipts.json`. An install, an adoption or a dry run of either is refused, and names the other shared folder, in two cases:
   - FOLDER isn't shared yet, and a folder above its real place is. Lodge only looks there, and a folder that it can't look in doesn't count.
   - A bundle ships a folder that's shared, either as staged or where it would land.
+
+## Accepting a new version
+
+Name your own file, as `show` prints it. In place of the removal above:
+
+    $ lodge accept team etc/fmt.conf
+    accepted etc/fmt.conf, and yours is etc/fmt.conf.old
+
+The new version takes its place, and is upgraded and removed from then on as if lodge had installed it. Your file moves just as it is. It's no bundle's there, so `leftovers` lists it and a removal leaves it.
+
+- **If PATH.old is taken,** or a bundle ships that name, yours goes to `PATH.old.2` and so on.
+- **If PATH is missing or already `as installed`,** nothing of yours moves, and the line is `accepted PATH`.
+- **It's refused** if any PATH has no untouched copy waiting, or holds anything but a link or a file that lodge can read.
+- **By hand,** you can still move the `.new` file over your own. The next install then says `upgraded`, since its receipts change.
 
 ## Moving in
 
@@ -108,6 +122,7 @@ Then install and remove as usual. An adoption only writes receipts, and your fol
 - **Folders are known by path.** If someone moves an earlier folder to where lodge had created one, it goes with the bundle once it's empty.
 - **A write through another user's already open file can be lost.** Linux only tells root and a file's owner that the file is open for writing, so a run by anyone else misses a writer that has opened an unedited file and not written yet.
 - **What's new takes its group and ACL from the top of the shared folder,** and not from the folder that it lands in. So an upgrade that replaces a file drops a group that someone gave it.
+- **`accept` writes the new version afresh from its copy,** as an upgrade does, so it needs room for that. If one that moves your file is interrupted, an earlier version of lodge can't recover it, and exits with 3.
 - **A removal on a full disk fails and changes nothing,** since it needs room for its journal. It exits with 3.
 
 ## What's proved
@@ -128,6 +143,12 @@ On the same terms, these hold for every adoption:
 - **Your files.** Your file becomes a bundle's exactly when it's found to be adopted. Every new receipt has just the contents and mode that the bundle ships, so by the rules above a file that differs is spared. A path that was unreadable or missing is recorded as yours, whatever turns up there.
 - **One owner.** Each shipped file is recorded as that bundle's alone. No receipt is lost or changes its bundle or version, and one only changes if it's an adopted bundle's and `show` calls its file `not put there by lodge`.
 
+And these hold for every plan of `accept`:
+- **Refusals.** Planning fails exactly when a path has no copy waiting, or holds anything but a link or a readable file. Matching what you typed to a path is only tested.
+- **New versions.** After the last step, each path is the version on its receipt, and is recorded as installed. Its copy is gone, and so is the copy's receipt. That takes for granted that a copy's receipt has the same bundle and version as its file's, which is only tested.
+- **Your files.** What a step moves out is either a bundle's unedited file, or is to be saved in the same folder, at a name that's empty and no bundle's. That two files get different names, and that yours gets there, are only tested.
+- **Nothing else** has a step or a changed receipt.
+
 The lines of `leftovers` stand for just as many files as it found that are no bundle's. Finding the files, which line counts each, and printing the total are only tested.
 
 And of carrying a plan out:
@@ -136,9 +157,9 @@ And of carrying a plan out:
 - Nothing is written or deleted but `.lodge`, what's in it, and the mark `.lodge.made-by-lodge`. `.lodge` itself is only removed if it's empty and that mark was found.
 - A step's new folder is made with the mode that was planned for it.
 - `list`, `show`, `leftovers` and a dry run never open the shared folder to edit.
-- No change or adoption is planned, even in a dry run, until it has passed the check for other shared folders. That the check finds them is only tested.
+- No install, removal or adoption is planned, even in a dry run, until it has passed the check for other shared folders. That the check finds them is only tested.
 
-Those are about the calls that lodge makes, and trust the library and Linux to do as they're asked. None of the proofs says that a fair change is accepted.
+Those are about the calls that lodge makes, and trust the library and Linux to do as they're asked. None of the proofs says that a fair install, adoption or removal goes ahead.
 
 ## What's checked at run time
 
@@ -150,6 +171,8 @@ Each step checks that its path holds what the plan expects, and checks again aft
 - That a fair change is accepted, that a bundle's folders are made, the name of a `.new` file, and the words of each report, including whether a kept file was edited or was never lodge's. The files and the report of each change are compared with a plain model. That's done for random histories of three bundles, with links, modes, edits, unreadable files and people's own folders, and for every state that eight small sets of actions can reach.
 - When an adoption is refused, which files it judges, and its report. That and the whole report of `leftovers` are compared with the model too, in those same histories. Folders that can't be listed, and the order of names that aren't UTF-8, are tested by examples.
 - That an adoption changes no file and is all or nothing, with a simulated kill, power cut or disk failure.
+- The files and the report of `accept`, against the model, in those histories and for every state that two more sets of actions reach before a second `.old` file.
+- That `accept` is all or nothing and moves your very file, with a simulated kill, power cut or disk failure, and that neither your file nor a later edit is lost at any moment of it or its undo.
 - That a change is all or nothing, with a simulated kill, power cut or disk failure at its file operations, with a power cut during the recovery from a kill, and with a recovery that finds files open or unreadable.
 - That an edit survives at any moment of a change or an undo, on disks that can and can't swap two names, and after a crash.
 - That overlapping installs are refused and others accepted, for every pair and for random histories of installs and removals in folders that are nested, side by side or reached by links.
@@ -157,6 +180,6 @@ Each step checks that its path holds what the plan expects, and checks again aft
 - That what someone keeps in `.lodge` is left alone.
 - That someone's file that keeps changing doesn't hold up a command, and that a dry run gives the real run's report or refusal.
 - That runs at the same time take turns, and that a signal doesn't stop a change halfway, even one that fails and is being undone.
-- The built program, on a real disk, with 10,000 files. By hand, 100,000 small files took about 8 s to install and 20 s to upgrade, in 170 MB, and 4 s to adopt. `leftovers` counted a million files in 2 s and 100 MB.
+- The built program, on a real disk, with 10,000 files. By hand, 100,000 small files took about 8 s to install and 20 s to upgrade, in 170 MB, and 4 s to adopt. Accepting that many at once took 36 s and 200 MB. `leftovers` counted a million files in 2 s and 100 MB.
 
 Use by several Unix users is only tested by way of files and folders that can't be read, on a simulated disk.
