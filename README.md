@@ -127,37 +127,39 @@ Then install and remove as usual. An adoption only writes receipts, and your fol
 
 ## What's proved
 
-Every change is planned first, from the receipts, the bundles and a survey of the disk. These hold for every plan of an install or a removal, taking the survey and the receipts as true:
+Every change is planned first, as a list of steps, from the receipts, the bundles and a survey of the disk. The proofs take the survey and the receipts as true. They only know FOLDER's own receipts, so another shared folder's file counts as no bundle's.
+
+These hold for every plan of an install or a removal:
 - **One owner.** Each file that an incoming bundle ships is recorded as that bundle's alone, with that version, and every file that a step writes has a receipt. The bundle has no other receipts, apart from those of its `.new` copies.
-- **Your files.** No step replaces or removes a file, unless it has just the contents and mode on its receipt. Your file is still yours by the new receipts, so the next change spares it too. A file that lodge couldn't read is spared as well, but if lodge once wrote it, and it turns out to equal the new version, it counts as the bundle's.
+- **Your files.** No step replaces or removes a file, unless it has just the contents and mode on its receipt. Your file is still yours by the new receipts, so the next change spares it too. A file that lodge couldn't read is spared as well, but it counts as the bundle's if it turns out to equal the new version, and lodge once wrote it or an adoption once read it.
 - **New versions.** After the last step, a file that was missing or unedited is the new version. For any other, the new version is at its path or in the same folder, unless that version is the one shipped last time and no untouched copy of it is waiting.
 - **Folders.** No step removes a folder that isn't recorded as created, or that a bundle still ships. No folder that the survey found is newly recorded as created. The record is of paths, so this doesn't protect an earlier folder that someone moves to a created one's path.
 - **Private folders.** The mode that's planned for a new folder lets neither the group nor others read or search it, unless every bundle in the command that ships it does. Reading the staged modes, and that the folder gets all that it should, are only tested.
 - **Other bundles** keep their files and their receipts. So does one that's named by `--take-from`, for all that isn't taken from it.
 - **Removal.** A removed bundle leaves no receipt. Each file and folder that a bundle gives up is gone after the last step, or has passed to an incoming bundle, or is listed as kept. A file is only kept if it's someone's, and a folder only for a reason that's true.
-- **Unreadable files.** If the survey marks a file as unreadable, neither a plan nor `show` takes it for edited, and a plan gives that reason for no other file. The marking and the report's words are only tested.
+- **Unreadable files.** A file should never be called edited merely because you may not read it. That's proved of your own plan and your own `show`, and a plan calls no other file unreadable. But after you upgrade such a file's bundle, its owner is wrongly told that it's edited (bug 1 in REVIEWS.md). Noticing that a file is unreadable, and the report's words, are only tested.
 - **Which bundles changed.** A bundle counts as unchanged exactly when its receipts stay the same, and after the last step each of its files, `.new` copies and folders is as it was found. Turning that into its closing line is only tested.
 
-On the same terms, these hold for every adoption:
+These hold for every adoption:
 - **Only receipts.** It has no steps, and no folder is newly recorded as created.
-- **Your files.** Your file becomes a bundle's exactly when it's found to be adopted. Every new receipt has just the contents and mode that the bundle ships, so by the rules above a file that differs is spared. A path that was unreadable or missing is recorded as yours, whatever turns up there.
+- **Your files.** Your file becomes a bundle's exactly when the plan calls it `adopted`. Every new receipt has just the contents and mode that the bundle ships, so by the rules above a file that differs is spared. A path that the plan calls unreadable or `missing` is recorded as yours, whatever turns up there. That doesn't cover a file that had gone missing from an installed bundle, which keeps its receipt.
 - **One owner.** Each shipped file is recorded as that bundle's alone. No receipt is lost or changes its bundle or version, and one only changes if it's an adopted bundle's and `show` calls its file `not put there by lodge`.
 
 And these hold for every plan of `accept`:
 - **Refusals.** Planning fails exactly when a path has no copy waiting, or holds anything but a link or a readable file. Matching what you typed to a path is only tested.
-- **New versions.** After the last step, each path is the version on its receipt, and is recorded as installed. Its copy is gone, and so is the copy's receipt. That takes for granted that a copy's receipt has the same bundle and version as its file's, which is only tested.
+- **New versions.** After the last step, each path is the version on its receipt, and is recorded as installed. Its copy is gone, and so is the copy's receipt. This assumes that a file and its copy are recorded with the same bundle and version, which is only tested.
 - **Your files.** What a step moves out is either a bundle's unedited file, or is to be saved in the same folder, at a name that's empty and no bundle's. That two files get different names, and that yours gets there, are only tested.
 - **Nothing else** has a step or a changed receipt.
 
-The lines of `leftovers` stand for just as many files as it found that are no bundle's. Finding the files, which line counts each, and printing the total are only tested.
+The lines of `leftovers` add up to the number of files that it found that are no bundle's. Finding the files, which line counts each, and printing the total are only tested. Give it the top of the shared folder, since in a folder below that it lists installed files too (bug 2 in REVIEWS.md).
 
-And of carrying a plan out:
+These hold as a plan is carried out:
 - No step is taken before the journal is saved. The steps are taken once each and in order, and the change is only committed when all of them have succeeded.
 - Outside `.lodge`, a path is only moved into `.lodge`, swapped with something there, or filled by a rename that refuses to overwrite.
 - Nothing is written or deleted but `.lodge`, what's in it, and the mark `.lodge.made-by-lodge`. `.lodge` itself is only removed if it's empty and that mark was found.
 - A step's new folder is made with the mode that was planned for it.
 - `list`, `show`, `leftovers` and a dry run never open the shared folder to edit.
-- No install, removal or adoption is planned, even in a dry run, until it has passed the check for other shared folders. That the check finds them is only tested.
+- No install or adoption is planned, even in a dry run, until it has passed the check for other shared folders. That the check finds them is only tested. A removal and `accept` don't look for them.
 
 Those are about the calls that lodge makes, and trust the library and Linux to do as they're asked. None of the proofs says that a fair install, adoption or removal goes ahead.
 
