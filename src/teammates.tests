@@ -1,0 +1,98 @@
+// Runs main for several people who share `top`, and can't read each other's private files.
+import file_details
+import io
+import server/scenarios { main_host, read_file, write_file }
+import ./machine { lodge, make_folder, stage, tree }
+import ./main
+
+type Person = ann | bob | cy
+
+// The simulated disk doesn't enforce other users' modes. So a file's group says who wrote it, and a
+// private one has no permissions at all during anyone else's turn.
+fn Person.run(self, arguments: Str) -> List<Text> {
+  main_host().edit_disk(disk => { disk.group = Int(self) })
+  change_others_modes(self, from: 0o600, to: 0)
+  lines = lodge(arguments)
+  change_others_modes(self, from: 0, to: 0o600)
+  lines
+}
+
+fn change_others_modes(person: Person, from: Int, to: Int) {
+  main_host().run_function(() => {
+    top = io.Folder.open_to_edit("top")
+    for entry in top.walk(path => path != ".lodge") {
+      found = file_details.metadata_in(top, entry.name) else continue
+      if found.group != Int(person) and found.mode == from {
+        file_details.set_metadata(top, entry.name, mode: to)
+      }
+    }
+  })
+}
+
+// Stages v1, v2 and v3, which have a private file at `path`, and v0, which has nothing.
+fn with_key(path: Str, scene: fn()) {
+  scenarios.run(main.main, autostart: false, () => {
+    for folder in ["top", "v0"] { make_folder(folder) }
+    for version in 1..=3 {
+      stage("v{version}", ["{path}={version}"])
+      main_host().run_function(() => {
+        file_details.set_metadata(io.Folder.open_to_edit("."), "v{version}/{path}", mode: 0o600)
+      })
+    }
+
+    scene()
+  })
+}
+
+// Ann installs version 1, and Bob installs each later one up to `last`.
+fn after_bobs_upgrades(last: Int, scene: fn()) {
+  with_key("key", () => {
+    _ = Person.ann.run("install top -b k v1")
+    for version in 2..=last {
+      expect Person.bob.run("install top -b k v{version}")
+        .has("kept key: lodge can't read it, so the new version is key.new")
+    }
+
+    scene()
+  })
+}
+
+test "my private file is still as installed after a teammate's upgrades" with scenarios {
+  last = each(2, 3)
+  after_bobs_upgrades(last, () => {
+    expect Person.ann.run("show top k").has("key: as installed")
+    expect Person.ann.run("remove top k --dry-run").has("removed key")
+    expect Person.ann.run("install top -b k v{last}").has("replaced key")
+    expect read_file("top/key") == "{last}"
+  })
+}
+
+test "accepting a new version of it saves no old one" with scenarios {
+  after_bobs_upgrades(2, () => {
+    expect lodge("accept top key") == ["accepted key"]  // This user can read both files.
+    expect tree() == ["key=2"]
+  })
+}
+
+test "if I really edited it, it's spared" with scenarios {
+  after_bobs_upgrades(2, () => {
+    write_file("top/key", "mine")
+    expect lodge("show top k").has("key: edited")
+    expect lodge("install top -b k v2")
+      == ["kept key: it has been edited, so the new version is key.new", "k: up to date"]
+    _ = lodge("remove top k")
+    expect tree() == ["key=mine"]
+  })
+}
+
+test "a copy that I moved over my own file is still as installed too" with scenarios {
+  with_key("key", () => {
+    write_file("top/key", "mine")
+    _ = Person.ann.run("install top -b k v1")
+    main_host().run_function(() => io.rename("top/key.new", "top/key"))
+    _ = Person.bob.run("install top -b k v2")
+    expect Person.bob.run("adopt top -b k v2").has("k: up to date")
+    expect Person.ann.run("leftovers top") == ["total: 0 files"]
+    expect Person.ann.run("install top -b k v2").has("replaced key")
+  })
+}
