@@ -239,6 +239,15 @@ pub fn plan(ledger: Ledger, request: Request, survey: Survey) -> Plan {
     }
   }
 
+  // Nor does such a file stop being a bundle's, whatever it holds, for those who can read it.
+  claim if succeeds {
+    every path, _ in result.ledger.files {
+      survey.at(path) is not :unreadable or every thing: Thing {
+        not is_a_bundles(ledger, path, thing) or is_a_bundles(result.ledger, path, thing)
+      }
+    }
+  }
+
   // A folder that's there already is never recorded as created.
   claim if succeeds {
     every path, _ in result.ledger.created_folders {

@@ -96,3 +96,23 @@ test "a copy that I moved over my own file is still as installed too" with scena
     expect Person.ann.run("install top -b k v2").has("replaced key")
   })
 }
+
+type Version = Int where 1 <= it <= 3
+
+test "whoever installs whichever versions, a file that nobody edited is upgraded and removed" (
+  turns: List<(Person, Version)>,
+  last: Version,
+  is_removed: Bool,
+) with scenarios {
+  set_time_limit(120s)
+  with_key("key", () => {
+    _ = Person.ann.run("install top -b k v1")
+    for (person, version) in turns {
+      _ = person.run("install top -b k v{version}")
+      expect lodge("show top k").has("key: as installed")
+    }
+
+    _ = lodge(if is_removed { "remove top k" } else { "install top -b k v{last}" })
+    expect read_file("top/key") == if is_removed { none } else { "{last}" }
+  })
+}
