@@ -19,11 +19,13 @@
 13. Every file that `leftovers` can reach is either a bundle's or counted exactly once.
 14. An accepted file is just the version that its bundle shipped, and is upgraded and removed as if lodge had installed it.
 15. All of the paths that I name are accepted, or none is.
+16. A file that lodge wrote and nobody edited is upgraded and removed by whoever can read it, whoever upgraded its bundle before.
 
 ## Other rules
 - A new mode is an edit, so an upgrade never opens up a settings file that someone made private. A new owner or time isn't.
 - A file that was there before a bundle shipped it is treated like an edited one: it stays, and the bundle's version goes beside it. If the two are identical there's no copy, but the file is still never replaced or removed later, unless it's adopted.
 - A file that lodge can't read counts as someone's, and a new version goes beside it. If lodge didn't write it, it might be identical, so it stays someone's even if that `.new` file is moved over it, and the next version goes beside it too. If lodge did write it and it later turns out to equal the new version, that's taken as accepted.
+- After upgrades that couldn't read a file, it counts as unedited at any version that it would have before one of them. That lasts until someone who can read it replaces it, or installs another version.
 - A file whose contents keep changing as lodge reads it, such as a log, counts as one that it can't read, and doesn't hold up the change. But an adoption says that it differs.
 - An edited file only gets a copy beside it if the bundle's version of that file has changed. So a copy that someone merged and deleted doesn't come back until there's something new in it.
 - A new version goes to NAME.new, or to NAME.new.2 and so on if that's taken. NAME is only shortened to fit in 255 bytes. It belongs to the bundle, so it's upgraded and removed with it, unless it's edited too.

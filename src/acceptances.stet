@@ -83,7 +83,8 @@ pub fn plan(ledger: Ledger, paths: Set<Text>, survey: Survey) -> Plan {
     every path in paths {
       ledger.files.get(path) is some(had)
         and left_at(result.steps, survey, path) == :file(had.content)
-        and result.ledger.files.get(path) == Receipt { ..had, standing: :placed }
+        and result.ledger.files.get(path)
+          == Receipt { bundle: had.bundle, content: had.content, standing: :placed }
     }
   }
 
@@ -242,7 +243,7 @@ fn waiting_copies(ledger: Ledger, paths: Set<Text>, survey: Survey) -> Map<Text,
   var copies = Map<Text, Text>()
   for waiting, receipt in ledger.files {
     :beside(path) = receipt.standing else continue
-    if paths.has(path) and is_unedited(receipt, survey.at(waiting)) { copies[path] = waiting }
+    if paths.has(path) and survey.at(waiting) == :file(receipt.content) { copies[path] = waiting }
   }
 
   copies
@@ -311,7 +312,7 @@ fn free_old_name(path: Str, taken: Set<Text>, survey: Survey) -> Text {
 fn new_receipts(ledger: Ledger, copies: Map<Text, Text>) -> Map<Text, Receipt> {
   proved require every _, waiting in copies { ledger.files.has(waiting) }
   claim every path, waiting in copies {
-    result.get(path) == Receipt { ..ledger.files[waiting], standing: :placed }
+    result.get(path) == Receipt { ..ledger.files[waiting], standing: :placed, earlier: [] }
   }
 
   claim every other: Text {
@@ -326,7 +327,7 @@ fn new_receipts(ledger: Ledger, copies: Map<Text, Text>) -> Map<Text, Receipt> {
   gone = Set.of(copies.values())
   var files = ledger.files.filter((path, _) => not gone.has(path))
   for path, waiting in copies {
-    files[path] = Receipt { ..ledger.files[waiting], standing: :placed }
+    files[path] = Receipt { ..ledger.files[waiting], standing: :placed, earlier: [] }
   }
 
   files

@@ -1,6 +1,6 @@
 // Works out the receipts for bundles that were copied into the shared folder by hand.
 import ./contents { Content, Thing }
-import ./ownership { Bundle, Request, is_incoming }
+import ./ownership { Bundle, Request, Shipped, is_incoming }
 import ./plans { Blocked, Plan, Survey, is_a_bundles }
 import ./receipts { Ledger, Receipt, Standing, is_not_placed }
 
@@ -47,6 +47,13 @@ pub fn plan(ledger: Ledger, request: Request, survey: Survey) -> Adoption {
       ledger.files.get(path) == receipt
         or (result.findings.has(path)
           and is_incoming(request.incoming, receipt.bundle, path, receipt.content))
+    }
+  }
+
+  // Any earlier version on it was on record already.
+  claim if succeeds {
+    every path, receipt in result.plan.ledger.files {
+      receipt.earlier.is_empty() or ledger.files.get(path)?.earlier == receipt.earlier
     }
   }
 
@@ -126,11 +133,7 @@ pub fn plan(ledger: Ledger, request: Request, survey: Survey) -> Adoption {
       if findings.has(other) {
         not _rest.has(other)
           and shipped.get(other) is some(its)
-          and files.get(other) == Receipt {
-            bundle: its.bundle,
-            content: its.content,
-            standing: findings[other].standing,
-          }
+          and files.get(other) == new_receipt(ledger.files.get(other), its, findings[other])
           and findings[other] == compare(survey.at(other), its.content)
           and if ledger.files.get(other) is some(had) { is_not_placed(had, survey.at(other)) }
       } else {
@@ -143,13 +146,20 @@ pub fn plan(ledger: Ledger, request: Request, survey: Survey) -> Adoption {
     if ledger.files.get(path) is some(had) and not is_not_placed(had, found) { continue }
     finding = compare(found, file.content)
     findings[path] = finding
-    files[path] = Receipt { bundle: file.bundle, content: file.content, standing: finding.standing }
+    files[path] = new_receipt(ledger.files.get(path), file, finding)
   }
 
   Adoption {
     plan: Plan { ledger: Ledger { bundles, files, created_folders: ledger.created_folders } },
     findings,
   }
+}
+
+// A file that can't be read may still be an earlier version that lodge wrote.
+fn new_receipt(had: Receipt?, file: Shipped, finding: Finding) -> Receipt {
+  var receipt = Receipt { bundle: file.bundle, content: file.content, standing: finding.standing }
+  if finding is :unreadable and had is some(before) { receipt.earlier = before.earlier }
+  receipt
 }
 
 // Whether `bundle` has exactly the files and folders that the receipts say `name` ships.

@@ -77,7 +77,8 @@ type Action =
   | save_version(Spot, Version)
   | make_private(Spot)
   | make_unreadable(Spot)
-  | accept(Spot)  // by hand
+  | make_readable(Spot)  // with the mode that it's shipped with, as if its owner came back
+  | accept(Spot)         // by hand
   | run_accept(Spot)
   | run_accept_all  // every file that has been given a copy
   | make_folder(Spot)
@@ -126,7 +127,12 @@ fn stage(name: Str, tree: Tree) -> io.Folder {
 }
 
 // `earlier_folders` are those that were there before any installation, until someone deletes them.
-type History { model: Model = Model {}, earlier_folders: Set<Text> }
+// `unread` has the version that was shipped at each path whenever a change couldn't read it.
+type History {
+  model: Model = Model {},
+  earlier_folders: Set<Text>,
+  unread: List<(Text, Item)> = [],
+}
 
 fn History.new(has_d: Bool) -> History {
   top = io.Folder.open_or_create("top")
@@ -163,13 +169,15 @@ fn History.change(edit self, order: Order) {
       expect after.get(path) == item
     }
 
+    shipped =
+      @model.bundles.filter_map((_, tree) => copy tree.get(@model.copies.get(path) else path))
     if item is not :folder and after.get(path) != item {
-      original = @model.copies.get(path) else path
-      expect @model.bundles.any((_, tree) => tree.get(original) == item)
+      expect shipped.has(item) or @unread.has((path, item))
     }
 
     if item.is_unreadable() {
       expect after.get(path) == item and not printed.contains("kept {path}: it has been edited")
+      for version in shipped { @unread.push_unique((path, version)) }
     }
   }
 
@@ -313,6 +321,9 @@ fn History.act(edit self, action: Action) {
     :make_unreadable(spot) => if read_tree().get(spot.path) is some(:file(text, _)) {
       @overwrite(spot, :file(text, 0o200))
     }
+    :make_readable(spot) => if read_tree().get(spot.path) is some(:file(text, 0o200)) {
+      @overwrite(spot, :file(text, 0o644))
+    }
     :accept(spot) => if read_tree().get("{spot.path}.new") is some(:file(_, _) | :link(_)) {
       @overwrite(spot, none)
       io.Folder.open_to_edit("top").rename("{spot.path}.new", spot.path)
@@ -387,6 +398,14 @@ test "every history of a file and a new version that can't be read agrees with t
   check_every_history(actions)
 }
 
+test "every history of a file that only some upgrades can read agrees with the model" {
+  set_time_limit(120s)
+  var actions: List<Action> = [:remove(:a), :accept(:f), :save(:f), :adopt_again(:a)]
+  actions += [:make_unreadable(:f), :make_readable(:f), :delete(:f_new)]
+  for version in [Version.one, :two] { actions.push(:install(:a, Layout { f: version })) }
+  check_every_history(actions)
+}
+
 test "every history of two bundles that want one file agrees with the model" {
   check_every_history([
     :install(:a, Layout { f: :one }),
@@ -443,6 +462,7 @@ test "every history of a folder in bundles deployed together agrees with the mod
 }
 
 test "every history of a file that's adopted agrees with the model" {
+  set_time_limit(120s)
   var actions: List<Action> = [:remove(:a), :adopt_again(:a), :accept(:f), :delete(:f)]
   actions += [:save(:f), :save_version(:f, :one), :make_private(:f), :make_unreadable(:f)]
   actions += [:delete(:f_new), :save_version(:d, :one)]

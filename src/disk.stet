@@ -10,7 +10,7 @@ import ./marks
 import ./names
 import ./ownership { Bundle, Request }
 import ./plans { Survey }
-import ./receipts { Ledger }
+import ./receipts { Ledger, Receipt }
 
 // Staged software has something at `path` that can't be installed.
 pub type Unfit = special_file(path: Text) | reserved_name(path: Text) | shared_folder(path: Text)
@@ -183,7 +183,7 @@ pub fn inventory(shared: io.Folder, ledger: Ledger) -> Inventory {
       if path == names.state or (path == names.state_mark and marks.has(shared, path)) { continue }
       if entry.stat.kind is :folder {
         pending.push(path)
-      } else if ledger.files.get(path)?.standing == :offered {
+      } else if ledger.files.get(path) is some(receipt) and may_be_accepted(receipt) {
         thing = survey_path(shared, path, entry.stat.kind) catch Disturbed(_) { continue }
         found.files.push((path, thing))
       } else {
@@ -193,6 +193,10 @@ pub fn inventory(shared: io.Folder, ledger: Ledger) -> Inventory {
   }
 
   found
+}
+
+fn may_be_accepted(receipt: Receipt) -> Bool {
+  receipt.standing is :offered | :matched and not receipt.own_versions().is_empty()
 }
 
 fn survey_path(shared: io.Folder, path: Str, kind: system.FileKind) -> Thing {

@@ -1,7 +1,7 @@
 // Works out which files in a shared folder are no bundle's, and the line that counts each.
 import ./contents { Thing }
 import ./names
-import ./receipts { Ledger, is_not_placed }
+import ./receipts { Ledger, Receipt, is_not_placed }
 
 // All that could be reached in a shared folder, apart from the installer's own records.
 pub data Inventory {
@@ -19,9 +19,13 @@ pub data Leftover { kind: Kind, files: Int = 0 }
 spec fn is_owned(ledger: Ledger, path: Str, found: Thing) -> Bool {
   ledger.files.get(path) is some(receipt) and match receipt.standing {
     :placed | :beside(_) => true
-    :offered => found == :file(receipt.content) or found is :nothing
-    :matched => found is :nothing
+    :offered => found == :file(receipt.content) or found is :nothing or is_earlier(receipt, found)
+    :matched => found is :nothing or is_earlier(receipt, found)
   }
+}
+
+spec fn is_earlier(receipt: Receipt, found: Thing) -> Bool {
+  found is :file(content) and receipt.earlier.has(content)
 }
 
 spec fn count_unowned(ledger: Ledger, files: [(Text, Thing)]) -> Int {

@@ -13,10 +13,11 @@ pub fn Order.names(self, bundle: Str) -> Bool {
 
 pub data Model {
   bundles: Map<Text, Tree> = Map(),  // what each installed bundle ships
-  copies: Map<Text, Text> = Map(),   // where each new version was put, and the file that it's for
-  lookalikes: Set<Text> = Set(),     // people's files that a bundle's version equaled, or may have
-  created: Set<Text> = Set(),        // the folders that lodge made
-  written: Set<Text> = Set(),        // the files that lodge wrote or adopted, even if edited
+  copies: Map<Text, Text> = Map(),  // where each new version was put, and the file that it's for
+  lookalikes: Set<Text> = Set(),  // people's files that a bundle's version equaled, or may have
+  created: Set<Text> = Set(),  // the folders that lodge made
+  written: Set<Text> = Set(),  // the files that lodge wrote or adopted, even if edited
+  unchecked: Map<Text, List<Item>> = Map(),  // what was lodge's when upgrades couldn't read a file
 }
 
 // The model and the files at one moment.
@@ -45,7 +46,13 @@ fn Model.ships_folder(self, path: Str) -> Bool { not @folder_users(path).is_empt
 
 fn Model.is_lodges(self, path: Str, item: Item?) -> Bool {
   if item == :folder { return @created.has(path) }
-  item is not none and item == @version(path) and not @lookalikes.has(path)
+  item is some(found) and @own_versions(path).has(found)
+}
+
+fn Model.own_versions(self, path: Str) -> List<Item> {
+  var versions = copy @unchecked.get(path) else []
+  if @version(path) is some(item) and not @lookalikes.has(path) { versions.push_unique(item) }
+  versions
 }
 
 // Returns none if the order has to be refused.
@@ -93,6 +100,7 @@ fn Model.without_what_is_given_up(self, order: Order) -> Model {
   next.copies = next.copies.filter((path, _) => next.owner(path) is not none)
   next.lookalikes = @lookalikes.filter(path => next.owner(path) is not none)
   next.written = @written.filter(path => next.owner(path) is not none)
+  next.unchecked = @unchecked.filter((path, _) => next.owner(path) is not none)
   next
 }
 
@@ -112,6 +120,14 @@ fn State.place(edit self, path: Str, item: Item, earlier: Model, before: Tree) {
     @model.written.add(path)
   } else if @tree[path].is_unreadable() and not is_known {
     @model.lookalikes.add(path)
+  }
+
+  // A file that can't be read is lodge's if it would have been before.
+  if is_known and @tree[path] != item and earlier.unchecked.get(path) is some(versions) {
+    @model.unchecked[path] = versions
+  } else if not is_known and @tree[path].is_unreadable() {
+    versions = earlier.own_versions(path)
+    if not versions.is_empty() { @model.unchecked[path] = versions }
   }
 
   is_waiting =
@@ -170,6 +186,7 @@ fn State.part_of(self, name: Str) -> State {
       lookalikes: @model.lookalikes.filter(path => @model.is_part_of(name, path)),
       created: @model.created.filter(path => @model.is_part_of(name, path)),
       written: @model.written.filter(path => @model.is_part_of(name, path)),
+      unchecked: @model.unchecked.filter((path, _) => @model.is_part_of(name, path)),
     },
   }
 }
@@ -264,6 +281,7 @@ pub fn State.adopt(self, incoming: Map<Text, Tree>) -> (Model, List<Text>)? {
       if @tree.get(path) is some(found) and not found.is_unreadable() {
         next.model.written.add(path)
         next.model.lookalikes.swap_remove(path)
+        _ = next.model.unchecked.swap_remove(path)
       } else {
         next.model.lookalikes.add(path)
       }
@@ -328,6 +346,7 @@ pub fn State.accept(self, paths: Set<Text>) -> (State, List<Text>)? {
     next.tree[path] = try @model.version(path)
     next.model.written.add(path)
     next.model.lookalikes.swap_remove(path)
+    _ = next.model.unchecked.swap_remove(path)
     _ = next.tree.swap_remove(waiting)
     _ = next.model.copies.swap_remove(waiting)
     next.model.written.swap_remove(waiting)
@@ -372,6 +391,7 @@ pub fn State.key(self) -> Text {
     @model.lookalikes.keys(),
     @model.created.keys(),
     @model.written.keys(),
+    @model.unchecked.map((path, versions) => "{path} {versions}"),
   ]
 
   "{parts.map(part => part.sorted())}"

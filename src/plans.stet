@@ -103,15 +103,16 @@ type Placement { files: Map<Text, Receipt>, due: Map<Text, Content>, kept: List<
 pub spec fn is_a_bundles(ledger: Ledger, path: Str, thing: Thing) -> Bool {
   thing is :file(content)
     and ledger.files.get(path) is some(receipt)
-    and receipt.content == content
-    and receipt.standing is not :matched
+    and (receipt.earlier.has(content)
+      or (receipt.content == content and receipt.standing is not :matched))
 }
 
 // Whether the new `receipt` takes no contents for a bundle's that the old one didn't.
 spec fn spares_unread(ledger: Ledger, path: Str, receipt: Receipt) -> Bool {
-  receipt.standing is :matched
-    or is_a_bundles(ledger, path, :file(receipt.content))
-    or (ledger.files.get(path) is some(had) and had.standing is :placed)
+  (every version in receipt.earlier { is_a_bundles(ledger, path, :file(version)) })
+    and (receipt.standing is :matched
+      or is_a_bundles(ledger, path, :file(receipt.content))
+      or (ledger.files.get(path) is some(had) and had.standing is :placed))
 }
 
 // Whether a change may do away with `thing` at `path`. It's worded apart from the code on purpose.
@@ -739,7 +740,7 @@ fn Planner.place_files(self, clearance: Clearance) -> Placement {
     }
 
     verdict = verdicts.decide(@released(path), @found(path, clearance), file.content)
-    receipt = Receipt { bundle: file.bundle, content: file.content, standing: verdict.standing() }
+    receipt = verdict.receipt(file.bundle, file.content)
     placement.files[path] = receipt
     if verdict is :write | :up_to_date {
       placement.due[path] = file.content
@@ -747,9 +748,9 @@ fn Planner.place_files(self, clearance: Clearance) -> Placement {
     }
 
     var kept = kept_file(path, receipt, @survey.at(path))
-    if verdict is :offer(_) or (verdict is :keep(_) and waiting.has(path)) {
+    if verdict is :offer(_, _) or (verdict is :keep(_, _) and waiting.has(path)) {
       beside = @free_name_beside(path, placement)
-      placement.files[beside] = Receipt { ..receipt, standing: :beside(path) }
+      placement.files[beside] = Receipt { ..receipt, standing: :beside(path), earlier: [] }
       placement.due[beside] = file.content
       prove is_offer(beside, placement.files[beside], path, file.bundle, file.content)
       prove @has_offer(placement, path, file)

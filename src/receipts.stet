@@ -9,8 +9,21 @@ pub type Standing =
   | matched             // It was someone's already, and equaled the bundle's version, or may have.
   | beside(path: Text)  // It's the new version of the file at `path`, which was in the way.
 
-// `content` is the version that the bundle last shipped.
-pub data Receipt { bundle: Text, content: Content, standing: Standing }
+pub data Receipt {
+  bundle: Text,
+  content: Content,  // the version that the bundle last shipped
+  standing: Standing,
+  earlier: List<Content> = [],  // those that the file may still be, since upgrades couldn't read it
+}
+
+// An earlier lodge refuses a field that it doesn't know, so most receipts shouldn't have one.
+pub Receipt is Json { omits_defaults = true }
+
+// The versions that the file is unedited at. Someone who moves a new version over their own file
+// has accepted it, so that counts too.
+pub fn Receipt.own_versions(self) -> List<Content> {
+  if @standing is :matched or @earlier.has(@content) { @earlier } else { @earlier + [@content] }
+}
 
 // Every path is relative to the shared folder, as in bin/tool.
 pub data Ledger {
@@ -21,16 +34,19 @@ pub data Ledger {
 
 pub Ledger is Json { is_saved = true }
 
-// Whether what was found is the installer's to replace or remove. Someone who moves a new version
-// over their own file has accepted it, so that counts too.
+// Whether what was found is the installer's to replace or remove.
 pub fn is_unedited(receipt: Receipt?, found: Thing) -> Bool {
   claim if result {
-    receipt is some(had) and found is :file(content) and content == had.content
+    receipt is some(had)
+      and found is :file(content)
+      and (content == had.content or had.earlier.has(content))
   }
 
-  claim if receipt is some(had) and had.standing is :matched { not result }
+  claim if receipt is some(had) and had.standing is :matched and had.earlier.is_empty() {
+    not result
+  }
 
-  receipt is some(had) and had.standing is not :matched and found == :file(had.content)
+  receipt is some(had) and found is :file(content) and had.own_versions().has(content)
 }
 
 // Whether `show` calls what was found "not put there by lodge".

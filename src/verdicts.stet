@@ -3,11 +3,11 @@ import ./contents { Content, Thing }
 import ./receipts { Receipt, Standing, is_unedited }
 
 pub type Verdict =
-  | write            // Put the new version there.
-  | up_to_date       // The installer's file is the new version already.
-  | matches          // Someone's file equals the new version, and stays theirs.
-  | keep(Standing)   // Someone's file stays, and the bundle has nothing new for it.
-  | offer(Standing)  // Someone's file stays, and the new version goes beside it.
+  | write  // Put the new version there.
+  | up_to_date  // The installer's file is the new version already.
+  | matches  // Someone's file equals the new version, and stays theirs.
+  | keep(Standing, earlier: List<Content>)  // It stays, and the bundle has nothing new for it.
+  | offer(Standing, earlier: List<Content>)  // It stays, and the new version goes beside it.
 
 pub fn decide(receipt: Receipt?, found: Thing, new: Content) -> Verdict {
   // Only an empty place or an unedited file is written, and those always get the new version.
@@ -15,13 +15,13 @@ pub fn decide(receipt: Receipt?, found: Thing, new: Content) -> Verdict {
     == (found is :nothing or (is_unedited(receipt, found) and found != :file(new)))
 
   // Nobody misses a new version: it's written, it's there, it's offered, or it was shipped before.
-  claim result is :write | :offer(_)
+  claim result is :write | :offer(_, _)
     or found == :file(new)
     or (receipt is some(had) and had.content == new)
 
   // Someone's file never comes to pass for the installer's, which the next upgrade could replace.
   claim if result is not :write and not is_unedited(receipt, found) {
-    not is_unedited(Receipt { bundle: "", content: new, standing: result.standing() }, found)
+    not is_unedited(result.receipt("", new), found)
   }
 
   if found is :nothing { return :write }
@@ -34,16 +34,26 @@ pub fn decide(receipt: Receipt?, found: Thing, new: Content) -> Verdict {
 
   // A file that couldn't be read may equal the new version, and mustn't pass for an accepted one.
   someones: Standing = if found is :other | :unreadable { :matched } else { :offered }
-  had = receipt else return :offer(someones)
-  if had.content == new and had.standing is not :beside(_) { return :keep(had.standing) }
-  :offer(if had.standing is :placed { :placed } else { someones })
+  had = receipt else return :offer(someones, [])
+  if had.content == new and had.standing is not :beside(_) {
+    return :keep(had.standing, had.earlier)
+  }
+
+  // Or it may be unedited, which only a later run that can read it will be able to tell.
+  earlier: List<Content> = if found is :unreadable { had.own_versions() } else { [] }
+  :offer(if had.standing is :placed { :placed } else { someones }, earlier)
 }
 
-// The standing that goes on the file's new receipt.
-pub fn Verdict.standing(self) -> Standing {
+// The file's new receipt.
+pub fn Verdict.receipt(self, bundle: Str, content: Content) -> Receipt {
   match self {
-    :write | :up_to_date => :placed
-    :matches => :matched
-    :keep(standing) | :offer(standing) => standing
+    :write | :up_to_date => Receipt { bundle, content, standing: :placed }
+    :matches => Receipt { bundle, content, standing: :matched }
+    :keep(standing, earlier) | :offer(standing, earlier) => Receipt {
+      bundle,
+      content,
+      standing,
+      earlier,
+    }
   }
 }

@@ -12,20 +12,21 @@ test "a missing or unedited file gets the new version" {
 }
 
 test "an edited file is offered a version only if it's new" {
-  expect decide(had_v1(:placed), edited, v2) == :offer(:placed)
-  expect decide(had_v1(:placed), edited, v1) == :keep(:placed)
+  expect decide(had_v1(:placed), edited, v2) == :offer(:placed, [])
+  expect decide(had_v1(:placed), edited, v1) == :keep(:placed, [])
 }
 
 test "a new mode, another kind of file or an unreadable one is treated as an edit" {
   found =
     each(Thing.file(:regular("one", 0o600)), :file(:link("one")), :folder, :other, :unreadable)
-  expect decide(had_v1(:placed), found, v2) == :offer(:placed)
+  earlier: List<Content> = if found is :unreadable { [v1] } else { [] }
+  expect decide(had_v1(:placed), found, v2) == :offer(:placed, earlier)
 }
 
 test "a file that was there before stays its owner's, even if it's identical" {
-  expect decide(none, edited, v1) == :offer(:offered)
+  expect decide(none, edited, v1) == :offer(:offered, [])
   expect decide(none, :file(v1), v1) == :matches
-  expect decide(had_v1(:matched), :file(v1), v2) == :offer(:offered)
+  expect decide(had_v1(:matched), :file(v1), v2) == :offer(:offered, [])
 }
 
 test "an edit that the new version happens to make too stays an edit" {
