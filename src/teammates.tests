@@ -116,3 +116,36 @@ test "whoever installs whichever versions, a file that nobody edited is upgraded
     expect read_file("top/key") == if is_removed { none } else { "{last}" }
   })
 }
+
+test "my private file still goes if a teammate's upgrade drops it" with scenarios {
+  path = each("key", "etc/keys/key")
+  with_key(path, () => {
+    _ = Person.ann.run("install top -b k v1")
+    expect Person.bob.run("install top -b k v0").has("kept {path}: lodge can't read it")
+    expect Person.bob.run("install top -b k v0")
+      == ["kept {path}: lodge can't read it", "k: up to date"]
+    expect Person.bob.run("list top") == ["k: 0 files"]
+    expect Person.bob.run("adopt top -b k v0") == ["k: up to date"]
+    expect Person.ann.run("show top k") == ["{path}: as installed"]
+    expect Person.ann.run(each("install top -b k v0", "remove top k")).has("removed {path}")
+  })
+}
+
+test "so does a teammate's copy that I couldn't clear away" with scenarios {
+  after_bobs_upgrades(2, () => {
+    expect Person.ann.run("install top -b k v2")
+      == ["replaced key", "kept key.new: lodge can't read it", "k: upgraded"]
+    expect Person.bob.run("install top -b k v2")
+      == ["removed key.new", "kept key: lodge can't read it", "k: upgraded"]
+  })
+}
+
+test "my copy is still waiting after a teammate installs the same version" with scenarios {
+  with_key("key", () => {
+    _ = Person.ann.run("install top -b k v1")
+    write_file("top/key", "mine")
+    _ = Person.ann.run("install top -b k v2")
+    expect Person.bob.run("install top -b k v2").has("k: up to date")
+    expect Person.ann.run("accept top key") == ["accepted key, and yours is key.old"]
+  })
+}
