@@ -240,10 +240,10 @@ pub fn plan(ledger: Ledger, request: Request, survey: Survey) -> Plan {
     }
   }
 
-  // Nor does such a file stop being a bundle's, whatever it holds, for those who can read it.
+  // Nor does such a file stop being a bundle's, whatever it holds, until that bundle is removed.
   claim if succeeds {
-    every path, _ in result.ledger.files {
-      survey.at(path) is not :unreadable or every thing: Thing {
+    every path, had in ledger.files {
+      survey.at(path) is not :unreadable or request.leaving.has(had.bundle) or every thing: Thing {
         not is_a_bundles(ledger, path, thing) or is_a_bundles(result.ledger, path, thing)
       }
     }

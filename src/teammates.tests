@@ -97,23 +97,27 @@ test "a copy that I moved over my own file is still as installed too" with scena
   })
 }
 
-type Version = Int where 1 <= it <= 3
+type Version = Int where 0 <= it <= 3
 
 test "whoever installs whichever versions, a file that nobody edited is upgraded and removed" (
   turns: List<(Person, Version)>,
   last: Version,
   is_removed: Bool,
+  is_nested: Bool,
 ) with scenarios {
   set_time_limit(120s)
-  with_key("key", () => {
+  path = if is_nested { "etc/key" } else { "key" }
+  with_key(path, () => {
     _ = Person.ann.run("install top -b k v1")
     for (person, version) in turns {
       _ = person.run("install top -b k v{version}")
-      expect lodge("show top k").has("key: as installed")
+      expect lodge("show top k").has("{path}: as installed") or read_file("top/{path}") is none
     }
 
+    // This user can read everything.
     _ = lodge(if is_removed { "remove top k" } else { "install top -b k v{last}" })
-    expect read_file("top/key") == if is_removed { none } else { "{last}" }
+    expected: List<Text> = if is_removed or last == 0 { [] } else { ["{path}={last}"] }
+    expect tree().filter(entry => entry != "etc") == expected
   })
 }
 
