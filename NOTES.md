@@ -33,6 +33,7 @@
 - A bundle's file that someone deleted comes back at the next install.
 - After someone accepts a `.new` copy by hand, or edits or deletes it, the next install of its bundle says `upgraded`, even of the same version, since the receipt changes.
 - A file that stays after its bundle drops it is forgotten, and is its editor's from then on. So is a folder that stays because of what's in it.
+- But an upgrade doesn't forget a file or a `.new` copy that it can't read, and that may be lodge's. That's still its bundle's, so no other can have its path, until someone who can read it installs or removes the bundle. `list` doesn't count it. A copy goes on waiting while its file stays and has no newer version.
 - A folder that lodge created goes when the last bundle that ships it does. Folders are known by path, so an empty one that someone puts in the place of a created one goes too.
 - A change is refused if a bundle needs a folder where someone has a file or a link. No link in the shared folder is followed, even to a folder.
 - A change is undone, and exits with 1, if a file that it would replace or remove is open for writing or is edited meanwhile.

@@ -311,9 +311,7 @@ fn free_old_name(path: Str, taken: Set<Text>, survey: Survey) -> Text {
 // Each copy's receipt goes to the path whose place it takes.
 fn new_receipts(ledger: Ledger, copies: Map<Text, Text>) -> Map<Text, Receipt> {
   proved require every _, waiting in copies { ledger.files.has(waiting) }
-  claim every path, waiting in copies {
-    result.get(path) == Receipt { ..ledger.files[waiting], standing: :placed, earlier: [] }
-  }
+  claim every path, waiting in copies { result.get(path) == as_installed(ledger.files[waiting]) }
 
   claim every other: Text {
     copies.has(other)
@@ -326,9 +324,10 @@ fn new_receipts(ledger: Ledger, copies: Map<Text, Text>) -> Map<Text, Receipt> {
 
   gone = Set.of(copies.values())
   var files = ledger.files.filter((path, _) => not gone.has(path))
-  for path, waiting in copies {
-    files[path] = Receipt { ..ledger.files[waiting], standing: :placed, earlier: [] }
-  }
-
+  for path, waiting in copies { files[path] = as_installed(ledger.files[waiting]) }
   files
+}
+
+fn as_installed(receipt: Receipt) -> Receipt {
+  Receipt { bundle: receipt.bundle, content: receipt.content, standing: :placed }
 }

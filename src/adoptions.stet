@@ -174,9 +174,7 @@ fn is_installed_version(ledger: Ledger, name: Str, bundle: Bundle) -> Bool {
 
   var shipped = Map<Text, Content>()
   for path, receipt in ledger.files {
-    if receipt.bundle == name and receipt.standing is not :beside(_) {
-      shipped[path] = receipt.content
-    }
+    if receipt.bundle == name and receipt.is_shipped() { shipped[path] = receipt.content }
   }
 
   prove every path, content in shipped {

@@ -406,6 +406,21 @@ test "every history of a file that only some upgrades can read agrees with the m
   check_every_history(actions)
 }
 
+test "every history of a file that an upgrade drops unread agrees with the model" {
+  set_time_limit(120s)
+  check_every_history([
+    :install(:a, Layout { f: none, rest: :folder(:one) }),
+    :install(:a, Layout { f: none }),
+    :take_over(:b, Layout { f: none, rest: :folder(:two) }, donor: :a),
+    :remove(:b),
+    :make_unreadable(:in_d),
+    :make_readable(:in_d),
+    :make_unreadable(:in_d_new),
+    :save(:in_d),
+    :delete(:d),
+  ])
+}
+
 test "every history of two bundles that want one file agrees with the model" {
   check_every_history([
     :install(:a, Layout { f: :one }),

@@ -119,7 +119,9 @@ pub fn survey(shared: io.Folder, ledger: Ledger, request: Request) -> Survey {
   }
 
   for path, receipt in ledger.files {
-    if request.releases(path, receipt) { files.add(path) }
+    if not request.releases(path, receipt) { continue }
+    files.add(path)
+    if receipt.is_dropped { add_folders_above(path, edit folders) }
   }
 
   for _, bundle in request.incoming {
@@ -137,12 +139,16 @@ pub fn survey_copies(shared: io.Folder, ledger: Ledger, paths: Set<Text>) -> Sur
   for waiting, receipt in ledger.files {
     if receipt.standing is :beside(path) and paths.has(path) {
       files.extend([path, waiting])
-      var folder = names.parent(path)
-      while folders.add(folder) { folder = names.parent(folder) }
+      add_folders_above(path, edit folders)
     }
   }
 
   survey_folders(shared, folders, files)
+}
+
+fn add_folders_above(path: Str, edit folders: Set<Text>) {
+  var folder = names.parent(path)
+  while folders.add(folder) { folder = names.parent(folder) }
 }
 
 fn survey_folders(shared: io.Folder, folders: Set<Text>, files: Set<Text>) -> Survey {

@@ -57,7 +57,12 @@ pub fn find(ledger: Ledger, inventory: Inventory) -> Map<Text, Leftover> {
     if receipt is some(had) and not is_not_placed(had, found) { continue }
 
     // The line of a folder that holds the file is there already.
-    kind: Kind = if receipt is some(had) { :not_adopted(had.bundle) } else { :stray }
+    kind: Kind = if receipt is some(had) and had.is_shipped() {
+      :not_adopted(had.bundle)
+    } else {
+      :stray
+    }
+
     lines.get_or_insert(listed_as(path, shipped), Leftover { kind }).files += 1
   }
 

@@ -18,6 +18,7 @@ pub data Model {
   created: Set<Text> = Set(),  // the folders that lodge made
   written: Set<Text> = Set(),  // the files that lodge wrote or adopted, even if edited
   unchecked: Map<Text, List<Item>> = Map(),  // what was lodge's when upgrades couldn't read a file
+  dropped: Map<Text, Text> = Map(),  // unreadable files that are due to go, and their bundles
 }
 
 // The model and the files at one moment.
@@ -25,8 +26,9 @@ pub data State { model: Model, tree: Tree }
 
 fn has_file(tree: Tree, path: Str) -> Bool { tree.get(path) is some(item) and item is not :folder }
 
-// The bundle that ships a file at `path`, or whose new version was put there.
+// The bundle that ships a file at `path`, or whose new version was put there, or that dropped it.
 pub fn Model.owner(self, path: Str) -> Text? {
+  if @dropped.get(path) is some(name) { return name }
   for name, tree in @bundles {
     if has_file(tree, @copies.get(path) else path) { return name }
   }
@@ -35,6 +37,7 @@ pub fn Model.owner(self, path: Str) -> Text? {
 }
 
 fn Model.version(self, path: Str) -> Item? {
+  if @dropped.has(path) { return none }
   @bundles[try @owner(path)][@copies.get(path) else path]
 }
 
@@ -84,16 +87,39 @@ pub fn Model.predict(self, before: Tree, order: Order) -> State? {
     for path, item in shipped { outcome.place(path, item, self, before) }
   }
 
+  for path, item in before {
+    if item.is_unreadable() and order.leaving is none and outcome.model.owner(path) is none {
+      outcome.remember(path, self)
+    }
+  }
+
   outcome
+}
+
+// An upgrade doesn't forget an unreadable file that may be lodge's.
+fn State.remember(edit self, path: Str, earlier: Model) {
+  name = earlier.owner(path) else return
+  if earlier.own_versions(path).is_empty() { return }
+  if earlier.written.has(path) { @model.written.add(path) }
+  if earlier.copies.get(path) is some(original)
+      and @model.version(original) == earlier.version(path)
+      and not @model.is_lodges(original, @tree.get(original)) {
+    @model.copies[path] = original
+  } else {
+    @model.dropped[path] = name
+    @model.unchecked[path] = earlier.own_versions(path)
+  }
 }
 
 fn Model.without_what_is_given_up(self, order: Order) -> Model {
   var next = copy self
   next.bundles.retain((name, _) => name != order.leaving and not order.incoming.has(name))
+  next.dropped = @dropped.filter((_, name) => next.bundles.has(name))
   if order.donor is some(donor) and edit next.bundles.get(donor) is some(given) {
     for _, taken in order.incoming {
       given.retain((path, item) => item is :folder or not has_file(taken, path))
       next.copies.retain((path, _) => @owner(path) != donor or not has_file(taken, path))
+      next.dropped.retain((path, name) => name != donor or not has_file(taken, path))
     }
   }
 
@@ -187,6 +213,7 @@ fn State.part_of(self, name: Str) -> State {
       created: @model.created.filter(path => @model.is_part_of(name, path)),
       written: @model.written.filter(path => @model.is_part_of(name, path)),
       unchecked: @model.unchecked.filter((path, _) => @model.is_part_of(name, path)),
+      dropped: @model.dropped.filter((_, bundle) => bundle == name),
     },
   }
 }
@@ -217,8 +244,9 @@ fn why_file_stays(path: Str, before: State, order: Order, after: State) -> Text?
   is_someones =
     after.tree.get(path) == found and (found is :folder or not before.model.is_lodges(path, found))
   is_shipped = order.incoming.any((_, tree) => has_file(tree, path))
-  is_forgotten = before.model.owner(path) is not none and after.model.owner(path) is none
-  if not is_someones or not (is_shipped or is_forgotten) { return none }
+  is_given_up = before.model.owner(path) is not none
+    and before.model.without_what_is_given_up(order).owner(path) is none
+  if not is_someones or not (is_shipped or is_given_up) { return none }
 
   was_written = if is_shipped {
     after.model.written.has(path)
@@ -229,7 +257,9 @@ fn why_file_stays(path: Str, before: State, order: Order, after: State) -> Text?
   if_written = if found.is_unreadable() { "lodge can't read it" } else { "it has been edited" }
   line = "kept {path}: {if was_written { if_written } else { "lodge didn't put it there" }}"
   for at, original in after.model.copies {
-    if original == path { return "{line}, so the new version is {at}" }
+    if original == path and not after.tree[at].is_unreadable() {
+      return "{line}, so the new version is {at}"
+    }
   }
 
   line
@@ -370,11 +400,11 @@ pub fn State.leftover_lines(self) -> List<Text> {
   for path in paths {
     if unshipped.any(folder => path.starts_with("{folder}/")) { continue }
     if unshipped.has(path) {
-      count = paths.count(below => below.starts_with("{path}/") and has_file(@tree, below))
+      count = paths.count(below => below.starts_with("{path}/") and @unowned_files().has(below))
       lines.push("{path}/: {count} {if count == 1 { "file" } else { "files" }}")
-    } else if @model.owner(path) is some(name) {
+    } else if @model.owner(path) is some(name) and not @model.dropped.has(path) {
       if @is_not_placed(path) { lines.push("{path}: not adopted by {name}") }
-    } else if has_file(@tree, path) {
+    } else if @unowned_files().has(path) {
       lines.push(path)
     }
   }
@@ -392,6 +422,7 @@ pub fn State.key(self) -> Text {
     @model.created.keys(),
     @model.written.keys(),
     @model.unchecked.map((path, versions) => "{path} {versions}"),
+    @model.dropped.map((path, name) => "{path} {name}"),
   ]
 
   "{parts.map(part => part.sorted())}"

@@ -148,6 +148,7 @@ spec fn was_declined(
   ledger.files.get(path) is some(had)
     and had.content == content
     and had.standing is not :beside(_)
+    and not had.is_dropped
     and not any beside, receipt in ledger.files {
       receipt.standing == :beside(path)
         and is_expendable(ledger, request, beside, survey.at(beside))
@@ -171,7 +172,9 @@ spec fn shipped_as(path: Str, receipt: Receipt) -> Text {
 
 // Whether an incoming bundle has a file or a folder at `path`, by the receipts `after` the change.
 spec fn is_wanted(request: Request, after: Ledger, path: Str) -> Bool {
-  (after.files.get(path) is some(receipt) and request.incoming.has(receipt.bundle))
+  (after.files.get(path) is some(receipt)
+      and request.incoming.has(receipt.bundle)
+      and not receipt.is_dropped)
     or any _, bundle in request.incoming { bundle.folders.has(path) }
 }
 
@@ -293,11 +296,15 @@ pub fn plan(ledger: Ledger, request: Request, survey: Survey) -> Plan {
     }
   }
 
-  // No receipt outlives its file's place in a bundle, so none can excuse a leftover.
+  // No receipt outlives its file's place in a bundle, so none can excuse a leftover. But one stays
+  // as dropped until its file can be read.
   claim if succeeds {
     every path, receipt in result.ledger.files {
       (ledger.files.get(path) == receipt and not is_given_up(request, path, receipt))
         or is_incoming(request.incoming, receipt.bundle, shipped_as(path, receipt), receipt.content)
+        or (receipt.is_dropped
+          and survey.at(path) is :unreadable
+          and ledger.files.get(path)?.bundle == receipt.bundle)
     }
   }
 
@@ -458,11 +465,12 @@ pub fn plan(ledger: Ledger, request: Request, survey: Survey) -> Plan {
     if kept.reason is :folder_not_empty(_) { stays_filled(steps, survey, kept.path) }
   }
 
+  files = planner.with_unread_files(placement)
   Plan {
     steps,
     folder_modes: Map.of(missing.keys(), path => (path, folder_modes.allowed(request, path))),
     kept: placement.kept + planner.files_left_behind(placement) + clearance.kept,
-    ledger: Ledger { bundles: planner.assignment.bundles, files: placement.files, created_folders },
+    ledger: Ledger { bundles: planner.assignment.bundles, files, created_folders },
   }
 }
 
@@ -838,6 +846,31 @@ fn Planner.file_removals(self, placement: Placement) -> List<Step> {
   }
 
   steps
+}
+
+// The receipts of `placement`, and one for each file that would have gone if it's unedited, but
+// couldn't be read. Whoever can read it then deals with it. A removal leaves no bundle to hold it.
+fn Planner.with_unread_files(self, placement: Placement) -> Map<Text, Receipt> {
+  var files = copy placement.files
+  for path, had in @ledger.files {
+    if placement.files.has(path) or @survey.at(path) is not :unreadable { continue }
+    if @request.leaving.has(had.bundle) or had.own_versions().is_empty() { continue }
+    files[path] = @unread_receipt(had, placement)
+  }
+
+  files
+}
+
+// A copy goes on waiting for as long as its file stays, and has no newer version.
+fn Planner.unread_receipt(self, had: Receipt, placement: Placement) -> Receipt {
+  :beside(original) = had.standing else return Receipt { ..had, is_dropped: true }
+  if @assignment.shipped.get(original) is some(file)
+      and file.content == had.content
+      and not placement.due.has(original) {
+    return Receipt { ..had, bundle: file.bundle }
+  }
+
+  Receipt { ..had, standing: :placed, is_dropped: true }
 }
 
 // The files that no bundle has any more, but that aren't the installer's to remove.

@@ -14,6 +14,7 @@ pub data Receipt {
   content: Content,  // the version that the bundle last shipped
   standing: Standing,
   earlier: List<Content> = [],  // those that the file may still be, since upgrades couldn't read it
+  is_dropped: Bool = false,     // it's due to go, but the upgrade couldn't read it
 }
 
 // An earlier lodge refuses a field that it doesn't know, so most receipts shouldn't have one.
@@ -24,6 +25,9 @@ pub Receipt is Json { omits_defaults = true }
 pub fn Receipt.own_versions(self) -> List<Content> {
   if @standing is :matched or @earlier.has(@content) { @earlier } else { @earlier + [@content] }
 }
+
+// Whether the bundle has a file of its own at this receipt's path.
+pub fn Receipt.is_shipped(self) -> Bool { @standing is not :beside(_) and not @is_dropped }
 
 // Every path is relative to the shared folder, as in bin/tool.
 pub data Ledger {

@@ -98,7 +98,7 @@ fn in_byte_order(paths: [Text]) -> List<Text> {
 pub fn describe_bundles(ledger: Ledger) -> Text {
   var counts = Map.of(ledger.bundles.keys().sorted(), name => (name, 0))
   for _, receipt in ledger.files {
-    if receipt.standing is not :beside(_) { counts.increment(receipt.bundle) }
+    if receipt.is_shipped() { counts.increment(receipt.bundle) }
   }
 
   printable(counts.map((name, count) => "{name}: {count.with_noun("file", "files")}"))

@@ -35,9 +35,7 @@ pub fn decide(receipt: Receipt?, found: Thing, new: Content) -> Verdict {
   // A file that couldn't be read may equal the new version, and mustn't pass for an accepted one.
   someones: Standing = if found is :other | :unreadable { :matched } else { :offered }
   had = receipt else return :offer(someones, [])
-  if had.content == new and had.standing is not :beside(_) {
-    return :keep(had.standing, had.earlier)
-  }
+  if had.content == new and had.is_shipped() { return :keep(had.standing, had.earlier) }
 
   // Or it may be unedited, which only a later run that can read it will be able to tell.
   earlier: List<Content> = if found is :unreadable { had.own_versions() } else { [] }
