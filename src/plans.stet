@@ -115,6 +115,14 @@ spec fn spares_unread(ledger: Ledger, path: Str, receipt: Receipt) -> Bool {
       or (ledger.files.get(path) is some(had) and had.standing is :placed))
 }
 
+// Whether the new `receipt` takes all the contents for a bundle's that the old one did.
+spec fn loses_no_version(ledger: Ledger, path: Str, receipt: Receipt) -> Bool {
+  if ledger.files.get(path) is some(had) {
+    (had.standing is :matched or is_unedited(receipt, :file(had.content)))
+      and every version in had.earlier { is_unedited(receipt, :file(version)) }
+  }
+}
+
 // Whether a change may do away with `thing` at `path`. It's worded apart from the code on purpose.
 spec fn is_expendable(ledger: Ledger, request: Request, path: Str, thing: Thing) -> Bool {
   match thing {
@@ -442,7 +450,9 @@ pub fn plan(ledger: Ledger, request: Request, survey: Survey) -> Plan {
   }
 
   prove every path, _ in placement.due {
-    placement.files.get(path) is some(receipt) and request.incoming.has(receipt.bundle)
+    placement.files.get(path) is some(receipt)
+      and request.incoming.has(receipt.bundle)
+      and not receipt.is_dropped
   }
 
   prove every path: Text {
@@ -466,11 +476,20 @@ pub fn plan(ledger: Ledger, request: Request, survey: Survey) -> Plan {
   }
 
   files = planner.with_unread_files(placement)
+  after = Ledger { bundles: planner.assignment.bundles, files, created_folders }
+  prove every path, _ in placement.due { is_wanted(request, after, path) }
+  prove every path, _ in missing { is_wanted(request, after, path) }
+  prove every path, receipt in ledger.files {
+    if is_given_up(request, path, receipt) and placement.files.has(path) {
+      is_wanted(request, after, path)
+    }
+  }
+
   Plan {
     steps,
     folder_modes: Map.of(missing.keys(), path => (path, folder_modes.allowed(request, path))),
     kept: placement.kept + planner.files_left_behind(placement) + clearance.kept,
-    ledger: Ledger { bundles: planner.assignment.bundles, files, created_folders },
+    ledger: after,
   }
 }
 
@@ -683,6 +702,10 @@ fn Planner.place_files(self, clearance: Clearance) -> Placement {
     @survey.at(path) is not :other | :unreadable or spares_unread(@ledger, path, receipt)
   }
 
+  claim every path, receipt in result.files {
+    @survey.at(path) is not :unreadable or loses_no_version(@ledger, path, receipt)
+  }
+
   claim every path, _ in result.due { not @assignment.retained.has(path) }
   claim every path, _ in result.due { @found(path, clearance) is :nothing or @is_removable(path) }
   claim every path, receipt in @assignment.retained { result.files.get(path) == receipt }
@@ -699,7 +722,8 @@ fn Planner.place_files(self, clearance: Clearance) -> Placement {
   }
 
   claim every path, receipt in result.files {
-    @assignment.retained.get(path) == receipt or @request.incoming.has(receipt.bundle)
+    @assignment.retained.get(path) == receipt
+      or (@request.incoming.has(receipt.bundle) and not receipt.is_dropped)
   }
 
   claim every kept in result.kept { is_true_of_file(kept, @ledger, @survey) }
@@ -725,6 +749,17 @@ fn Planner.place_files(self, clearance: Clearance) -> Placement {
   for path, file in @assignment.shipped {
     invariant every other, receipt in @assignment.retained { placement.files.get(other) == receipt }
     invariant every other, _ in placement.due { not @assignment.retained.has(other) }
+    invariant every other, content in placement.due {
+      is_unedited(placement.files.get(other), :file(content))
+        and not (@assignment.shipped.has(other) and _rest.has(other))
+    }
+
+    invariant every other, receipt in placement.files {
+      @assignment.retained.get(other) == receipt
+        or @assignment.shipped.get(shipped_as(other, receipt))
+          == Shipped { bundle: receipt.bundle, content: receipt.content }
+    }
+
     invariant every done, shipped in @assignment.shipped {
       _rest.has(done)
         or (placement.files.get(done) is some(receipt)
@@ -848,9 +883,36 @@ fn Planner.file_removals(self, placement: Placement) -> List<Step> {
   steps
 }
 
+// Whether `receipt` takes just what the old one did for a bundle's, at a path that can't be read.
+spec fn Planner.is_held_over(self, path: Str, receipt: Receipt) -> Bool {
+  @survey.at(path) is :unreadable
+    and @ledger.files.get(path) is some(had)
+    and receipt.content == had.content
+    and receipt.earlier == had.earlier
+    and (receipt.standing is :matched) == (had.standing is :matched)
+    and if receipt.standing is :beside(original) {
+      @assignment.shipped.get(original) == Shipped { bundle: receipt.bundle, content: had.content }
+    } else {
+      receipt.is_dropped and receipt.bundle == had.bundle and not @request.leaving.has(had.bundle)
+    }
+}
+
 // The receipts of `placement`, and one for each file that would have gone if it's unedited, but
 // couldn't be read. Whoever can read it then deals with it. A removal leaves no bundle to hold it.
 fn Planner.with_unread_files(self, placement: Placement) -> Map<Text, Receipt> {
+  claim every path, receipt in placement.files { result.get(path) == receipt }
+  claim every path, receipt in result {
+    placement.files.get(path) == receipt
+      or (not placement.files.has(path) and @is_held_over(path, receipt))
+  }
+
+  claim every path, had in @ledger.files {
+    result.has(path)
+      or @survey.at(path) is not :unreadable
+      or @request.leaving.has(had.bundle)
+      or (had.standing is :matched and had.earlier.is_empty())
+  }
+
   var files = copy placement.files
   for path, had in @ledger.files {
     if placement.files.has(path) or @survey.at(path) is not :unreadable { continue }

@@ -20,9 +20,10 @@ pub data Receipt {
 // An earlier lodge refuses a field that it doesn't know, so most receipts shouldn't have one.
 pub Receipt is Json { omits_defaults = true }
 
-// The versions that the file is unedited at. Someone who moves a new version over their own file
-// has accepted it, so that counts too.
+// The versions that the file is unedited at.
 pub fn Receipt.own_versions(self) -> List<Content> {
+  claim every content: Content { result.has(content) == is_unedited(self, :file(content)) }
+
   if @standing is :matched or @earlier.has(@content) { @earlier } else { @earlier + [@content] }
 }
 
@@ -38,7 +39,8 @@ pub data Ledger {
 
 pub Ledger is Json { is_saved = true }
 
-// Whether what was found is the installer's to replace or remove.
+// Whether what was found is the installer's to replace or remove. Someone who moves a new version
+// over their own file has accepted it, so that counts too.
 pub fn is_unedited(receipt: Receipt?, found: Thing) -> Bool {
   claim if result {
     receipt is some(had)
@@ -50,7 +52,9 @@ pub fn is_unedited(receipt: Receipt?, found: Thing) -> Bool {
     not result
   }
 
-  receipt is some(had) and found is :file(content) and had.own_versions().has(content)
+  receipt is some(had)
+    and found is :file(content)
+    and (had.earlier.has(content) or (content == had.content and had.standing is not :matched))
 }
 
 // Whether `show` calls what was found "not put there by lodge".
