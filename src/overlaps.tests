@@ -1,7 +1,7 @@
 // Runs main on shared folders that are inside one another. The working folder is /here.
 import file_details
 import io
-import server/scenarios { main_host, read_file, run_command }
+import server/scenarios { CommandResult, main_host, read_file, run_command }
 import ./machine { lodge, make_folder, stage, whole_tree }
 import ./main
 
@@ -43,6 +43,21 @@ test "a folder around a shared one takes only the bundles that stay out of it" w
 
     stage("lint2", ["bin/fmt=v2"])
     expect lodge("install site/opt --bundle lint lint2") == ["replaced bin/fmt", "lint: upgraded"]
+  })
+}
+
+fn expect_no_leftovers(folder: Str, other: Str) {
+  message = "lodge: {folder} is inside the shared folder {other}\n"
+  expect run_command("leftovers {folder}") == CommandResult { exit_code: 1, stderr: message }
+}
+
+test "leftovers doesn't list the installed files in a folder inside a shared one" with scenarios {
+  scenarios.run(main.main, autostart: false, () => {
+    stage("team", ["bin/oldtool=old"])
+    stage("fmt1", ["bin/fmt=v1"])
+    expect lodge("install team --bundle fmt fmt1") == ["added bin/fmt", "fmt: installed"]
+    expect_no_leftovers("team/bin", "/here/team")
+    expect lodge("leftovers team") == ["bin/oldtool", "total: 1 file"]
   })
 }
 
@@ -164,6 +179,18 @@ test "nor does it hide those between it and the working folder" with scenarios {
     expect_refusal("install top/d/d -b tool tool", "/here/top")
     _ = lodge("remove top tool")
     expect lodge("install top/d/d -b tool tool") == ["added f", "tool: installed"]
+  })
+}
+
+test "but leftovers lists nothing below a .lodge that it can't look in" with scenarios {
+  with_tool_in([], () => {
+    stage("outer", ["d/g=1"])
+    _ = lodge("install top -b outer outer")
+    main_host().run_function(() => file_details.chmod("top/.lodge", 0))
+    expect run_command("leftovers top/d") == CommandResult {
+      exit_code: 1,
+      stderr: "lodge: top/d is inside /here/top, which may be shared, but whose .lodge is closed\n",
+    }
   })
 }
 
