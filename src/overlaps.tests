@@ -90,11 +90,19 @@ table Package | file: Str | folders: Str {
 
 type Installation = (Place, Package)
 
-// The shared folder that an install has to be refused for. `installed` has real places.
-fn obstacle(place: Place, package: Package, installed: Set<(Text, Package)>) -> Text? {
-  shared = installed.map(((folder, _)) => folder).sorted()
-  above = shared.last_where(folder => place.real.starts_with("{folder}/"))
-  if not shared.has(place.real) and above is some(folder) { return "/here/{folder}" }
+// The nearest of the `shared` folders above `place`, unless that's shared itself.
+fn enclosing(place: Place, shared: [Text]) -> Text? {
+  if shared.has(place.real) { return none }
+  "/here/{try shared.sorted().last_where(folder => place.real.starts_with("{folder}/"))}"
+}
+
+fn shared_folders(installed: Set<(Text, Package)>) -> List<Text> {
+  installed.map(((folder, _)) => folder)
+}
+
+// The shared folder that an install has to be refused for. `shared` has real places.
+fn obstacle(place: Place, package: Package, shared: [Text]) -> Text? {
+  if enclosing(place, shared) is some(above) { return above }
   below = try package.folders.words().first_where(path => shared.has("{place.real}/{path}"))
   "{place.typed.trim_suffix("/")}/{below}"
 }
@@ -116,7 +124,7 @@ fn check_history(history: [Installation]) {
       if installed.has((place.real, package)) {
         _ = lodge("remove {place.typed} {package.name}")
         installed.swap_remove((place.real, package))
-      } else if obstacle(place, package, installed) is some(other) {
+      } else if obstacle(place, package, shared_folders(installed)) is some(other) {
         expect_refusal(install, other)
       } else {
         _ = lodge(install)
@@ -127,7 +135,20 @@ fn check_history(history: [Installation]) {
       owned = installed.map(((folder, its)) => "{folder}/{its.file}")
       expect Set.of(owned).size == owned.size and owned.all(path => read_file(path) == "same")
     }
+
+    check_leftovers(shared_folders(installed))
   })
+}
+
+// It works in just those places where no other folder's receipts could be missed.
+fn check_leftovers(shared: [Text]) {
+  for place in Place.all {
+    if enclosing(place, shared) is some(other) {
+      expect_no_leftovers(place.typed, other)
+    } else {
+      _ = lodge("leftovers {place.typed}")
+    }
+  }
 }
 
 test "no two installs give one file two receipts, and all others are accepted" with scenarios {
