@@ -20,6 +20,7 @@
 14. An accepted file is just the version that its bundle shipped, and is upgraded and removed as if lodge had installed it.
 15. All of the paths that I name are accepted, or none is.
 16. A file that lodge wrote and nobody edited is upgraded and removed by whoever can read it, whoever upgraded its bundle before.
+17. `leftovers` never lists a file that has a receipt in a shared folder above it, unless FOLDER is shared too.
 
 ## Other rules
 - A new mode is an edit, so an upgrade never opens up a settings file that someone made private. A new owner or time isn't.
@@ -59,6 +60,7 @@
 - If an adoption can't read a file that has a `.new` copy waiting, moving the copy over it no longer accepts it, until a later adoption can read it. That changes its receipt, so the bundle is called `adopted`.
 - An adoption that's unfit to install is refused for that, and not as "nothing to adopt".
 - To `leftovers`, a folder in the place of a bundle's file is one that no bundle ships, and a folder that can't be listed gets no count. Counts have commas, as in `list`.
+- Unlike an install, `leftovers` is also refused below a .lodge that it can't look in, since that may have receipts. A folder above that it can't look in at all doesn't count.
 - `leftovers` doesn't look in the top .lodge, so it doesn't list rescued edits.
 - `accept` moves my file to a name that's no bundle's, with its owner, times and mode. The name is only shortened to fit in 255 bytes. My file moves even if it equals the new version, unless `show` calls it `as installed`.
 - A `.new` copy that's edited, missing or unreadable isn't waiting, so `accept` says "no new version". It refuses a file that keeps changing, as one that it can't read.

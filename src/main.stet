@@ -9,6 +9,7 @@ import ./adoptions
 import ./changes
 import ./disk
 import ./journal
+import ./leftovers
 import ./marks
 import ./moves
 import ./overlaps
@@ -49,6 +50,9 @@ claim never uses journal.commit except [journal.carry_out]
 // No change is planned, even in a dry run, until it has been checked against other shared folders.
 claim before plans.plan(_, planned, _) { overlaps.check(request: planned) returned _ }
 claim before adoptions.plan(_, planned, _) { overlaps.check(request: planned) returned _ }
+
+// Nor is any file called a leftover until then.
+claim before leftovers.find(_, _) { overlaps.check_for_leftovers returned _ }
 
 // Only the installer's own files and folders are ever written.
 claim before io.Folder.save(_, path, _, _, _) { path.starts_with(".lodge/") }

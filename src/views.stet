@@ -34,6 +34,7 @@ pub fn show(folder: Path, name: Str) -> Text {
 
 pub fn list_leftovers(folder: Path) -> Text {
   with_ledger(folder, (shared, ledger) => {
+    overlaps.check_for_leftovers(folder, shared, ledger)
     reports.describe_leftovers(leftovers.find(ledger, disk.inventory(shared, ledger)))
   })
 }
