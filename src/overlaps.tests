@@ -268,3 +268,58 @@ test "a folder whose last removal was cut short doesn't get back in as a shared 
       == "lodge: top/d is inside the shared folder /here/top\n"
   })
 }
+
+const v1_content =
+  `{"regular": ["2d27fbdf4e8ca207afbfa388ca9172fbcc6c70e534af2476b3b704f87debadcf", 420]}`
+
+// What a first install of `file`, in the new folder `parent`, leaves if it's killed just before it
+// saves its receipts.
+fn stage_killed_install(top: Str, parent: Str, file: Str) {
+  path = "{parent}/{file}"
+  receipt = `{"bundle": "a", "standing": "placed", "content": ` + v1_content + `}`
+  receipts =
+    `{"bundles": {"a": ["DIR"]}, "files": {"PATH": RECEIPT}, "created_folders": {"DIR": "a"}}`
+  journal = `{"steps": [{"path": "DIR", "before": "nothing", "after": "folder"}, `
+    + `{"path": "PATH", "before": "nothing", "after": {"file": `
+    + v1_content
+    + `}}]}`
+  for entry in [
+    ".lodge.made-by-lodge=",
+    ".lodge/receipts.new={receipts}",
+    ".lodge/work.made-by-lodge=",
+    ".lodge/work/journal.json={journal}",
+    "PATH=v1\n",
+  ] {
+    stage(top, [entry.replace("DIR", parent).replace("PATH", path).replace("RECEIPT", receipt)])
+  }
+}
+
+test "a folder with an unfinished change is shared until that's recovered" with scenarios {
+  scenarios.run(main.main, autostart: false, () => {
+    stage("fmt1", ["bin/fmt=v1\n"])
+    make_folder("team")
+    _ = lodge("install team --bundle fmt fmt1")
+    stage_killed_install("team/opt", "bin", "fmt")
+    stage("fmt2", ["opt/bin/fmt=v1\n"])
+    expect_refusal("install team --bundle fmt fmt2", "team/opt", top: "team")
+    expect_refusal("adopt team --bundle other fmt2", "team/opt", top: "team")
+
+    expect run_command("recover team/opt")
+      == CommandResult { exit_code: 0, stderr: "lodge: undid a change that didn't finish\n" }
+    stage("doc1", ["opt/guide.txt=guide\n"])
+    expect lodge("install team --bundle doc doc1") == ["added opt/guide.txt", "doc: installed"]
+  })
+}
+
+test "that goes for one above too, and one that's staged" with scenarios {
+  scenarios.run(main.main, autostart: false, () => {
+    stage_killed_install("site", "opt", "lint")
+    stage("lint1", ["lint=v1\n"])
+    expect_refusal("{each("adopt", "install")} site/opt -b lint lint1", "/here/site", top: "site")
+    expect_no_leftovers("site/opt", "/here/site")
+
+    make_folder("top")
+    stage_killed_install("kit1/kit", "bin", "tool")
+    expect_refusal("install top -b kit kit1", "kit1/kit")
+  })
+}
