@@ -6,7 +6,9 @@ import system { FakeDisk, FakeLog }
 import ./changes
 import ./disk
 import ./moves { Unchecked }
+import ./overlaps { Overlap }
 import ./ownership { Request }
+import ./views { Unsettled }
 
 with Signals = sockets.FakeSignals.new(), Log = FakeLog.new()
 
@@ -21,7 +23,7 @@ fn staged_disk() -> FakeDisk {
 }
 
 // Installs that version of the bundle, or removes the bundle if there's none.
-fn change_to(edit machine: FakeDisk, version: Str?) {
+fn change_to(edit machine: FakeDisk, version: Str?, top: Path = "top") {
   with Fs, Disk, FileInfo, FileControl = edit machine {
     var request = Request {}, sources = Map<Text, io.Folder>()
     if version is some(folder) {
@@ -31,12 +33,14 @@ fn change_to(edit machine: FakeDisk, version: Str?) {
       request.leaving.add("a")
     }
 
-    _ = changes.change("top", request, sources)
+    _ = changes.change(top, request, sources)
   }
 }
 
-fn recover(edit machine: FakeDisk) {
-  with Fs, Disk, FileInfo, FileControl = edit machine { changes.recover("top") }
+fn recover(edit machine: FakeDisk) { recover_in(edit machine, "top") }
+
+fn recover_in(edit machine: FakeDisk, top: Path) {
+  with Fs, Disk, FileInfo, FileControl = edit machine { changes.recover(top) }
 }
 
 // Everything in the shared folder, including the receipts and the rest of .lodge.
@@ -247,4 +251,54 @@ test "an acceptance is all or nothing, even if its first recovery can't check th
     recover(edit machine)
     expect whole_states.has(contents(edit machine))
   })
+}
+
+// Whether `top` has receipts, or lodge says that a change there was interrupted.
+fn is_in_use(edit machine: FakeDisk, top: Path) -> Bool {
+  with Fs, Disk, FileInfo, FileControl = edit machine {
+    _ = views.list(top) catch Unsettled(_) { return true }
+    io.exists("{top}/.lodge/receipts.json")
+  }
+}
+
+test "wherever a change or its recovery is killed, no other shared folder can count on its files" {
+  set_time_limit(120s)
+  (is_inner, is_removal) = (each(false, true), each(false, true))
+  (own, other) = if is_inner { ("inner", "outer") } else { ("outer", "inner") }
+  var start = FakeDisk.new()
+  start.folders["top/opt"] = true
+  for path in ["inner/bin/f", "outer/opt/bin/f"] { start.write_file(path, "same") }
+  if is_removal { change_to(edit start, own, folder_for(own)) }
+
+  version: Str? = if is_removal { none } else { own }
+  kill_at_each_write(
+    start,
+    (edit machine) => change_to(edit machine, version, folder_for(own)),
+    killed => {
+      kill_at_each_write(
+        killed,
+        (edit machine) => recover_in(edit machine, folder_for(own)),
+        cut => { check_other_install(copy cut, own, other) },
+      )
+    },
+  )
+}
+
+// Both bundles have the file top/opt/bin/f.
+fn folder_for(staged: Str) -> Path {
+  if staged == "inner" { "top/opt" } else { "top" }
+}
+
+fn check_other_install(take machine: FakeDisk, own: Str, other: Str) {
+  is_taken = is_in_use(edit machine, folder_for(own))
+  change_to(edit machine, other, folder_for(other)) catch Overlap(_) {
+    expect is_taken
+    recover_in(edit machine, folder_for(own))
+    return
+  }
+
+  // This much has to hold even if the rule is wrong: the recovery takes nothing of the other's.
+  recover_in(edit machine, folder_for(own))
+  expect machine.files.has("top/opt/bin/f")
+  expect not is_taken
 }
