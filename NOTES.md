@@ -43,6 +43,7 @@
 - A staged folder is judged by its mode alone. Its ACL, its group, and its set-ID and sticky bits aren't copied.
 - What's new inherits its group and default ACL from the top of the shared folder, and not from the folder that it lands in.
 - A bundle doesn't land in a folder whose .lodge can't be looked in, since that may be shared. The install or adoption fails with 3 and changes nothing.
+- A folder whose first change is unfinished is only shared until that's recovered. So the next install there is refused, after its recovery, if a folder above is shared.
 - A link at .lodge doesn't make a folder shared. Empty receipts, which a killed removal can leave, don't let FOLDER be installed into again while a folder above it is shared.
 - A bundle can't have a pipe, a socket or a device, or .lodge or .lodge.made-by-lodge at its top. It may be empty.
 - `--take-from` only passes files. It doesn't turn the donor's file into a folder, and the donor doesn't get a file back when its new owner is removed.

@@ -8,6 +8,7 @@ import ./contents { Content, Mode, Thing }
 import ./leftovers { Inventory }
 import ./marks
 import ./names
+import ./overlaps
 import ./ownership { Bundle, Request }
 import ./plans { Survey }
 import ./receipts { Ledger, Receipt }
@@ -94,7 +95,8 @@ pub fn read_bundle(staged: io.Folder) -> Bundle {
 
   var bundle = Bundle {}
   for entry in staged.walk(_ => true) {
-    if entry.name.strip_suffix("/{names.receipts}") is some(folder) {
+    if entry.name.strip_suffix("/{names.state}") is some(folder)
+        and overlaps.is_shared_below(staged, folder) {
       fail Unfit.shared_folder(staged.name_of(folder))
     }
 

@@ -61,6 +61,14 @@ pub fn is_unsettled(shared: io.Folder) -> Bool {
   marks.has(shared, work_mark) or has_journal(shared)
 }
 
+// The same, for a folder that isn't open. `stat` looks at a path below it. A work folder that's
+// closed and has no mark is someone's.
+pub fn looks_unsettled(stat: fn(Str) -> io.Stat? fails io.Error) -> Bool {
+  if marks.is_mark(stat(work_mark)) { return true }
+  found = stat(journal_file) catch io.Error { reason: :denied, .. } { none }
+  found is not none
+}
+
 fn has_journal(shared: io.Folder) -> Bool { disk.stat(shared, journal_file) is not none }
 
 // The caller holds the lock, and has called `settle`.

@@ -6,8 +6,10 @@ import io
 import ./disk
 import ./names
 
-pub fn has(shared: io.Folder, mark: Str) -> Bool {
-  disk.stat(shared, mark) is some(found) and found.kind is :file and found.size == 0
+pub fn has(shared: io.Folder, mark: Str) -> Bool { is_mark(disk.stat(shared, mark)) }
+
+pub fn is_mark(stat: io.Stat?) -> Bool {
+  stat is some(found) and found.kind is :file and found.size == 0
 }
 
 pub fn save(shared: io.Folder, mark: Str) {

@@ -3,7 +3,7 @@ import system
 
 pub const state = ".lodge"                     // the installer's own folder
 pub const state_mark = ".lodge.made-by-lodge"  // says that the installer made that folder
-pub const receipts = ".lodge/receipts.json"    // a folder is shared while it has this
+pub const receipts = ".lodge/receipts.json"    // what has been installed
 const max_name_bytes = 255                     // Linux's limit
 
 pub type Version = new | old

@@ -4,6 +4,7 @@ import file_details
 import io
 import system
 import ./disk
+import ./journal
 import ./names
 import ./ownership { Request }
 import ./receipts { Ledger }
@@ -32,7 +33,7 @@ pub fn check(folder: Path, shared: io.Folder, ledger: Ledger, request: Request) 
   check_above(folder, shared, ledger, refuses_closed: false)
   for name, bundle in request.incoming {
     for path, _ in bundle.folders {
-      if is_shared(shared, path) { fail Overlap.reaches(name, shared.name_of(path)) }
+      if is_shared_below(shared, path) { fail Overlap.reaches(name, shared.name_of(path)) }
     }
   }
 }
@@ -42,8 +43,14 @@ pub fn check_for_leftovers(folder: Path, shared: io.Folder, ledger: Ledger) {
   check_above(folder, shared, ledger, refuses_closed: true)
 }
 
-fn is_shared(top: io.Folder, path: Str) -> Bool {
-  disk.stat(top, names.join(path, names.receipts)) is not none
+pub fn is_shared_below(top: io.Folder, path: Str) -> Bool {
+  is_shared(name => disk.stat(top, names.join(path, name)))
+}
+
+// `stat` looks at a path below the folder. An unfinished change counts even with no receipts, since
+// undoing it takes files away.
+fn is_shared(stat: fn(Str) -> io.Stat? fails io.Error) -> Bool {
+  stat(names.receipts) is not none or journal.looks_unsettled(stat)
 }
 
 // Fails if a folder above is shared, and `folder` isn't. `find_upward` would stop at a teammate's
@@ -79,9 +86,11 @@ fn sign_at(place: Path) -> Sign {
   }
 
   if state?.kind != :folder { return :nothing }
-  has_receipts = io.exists("{place}/.lodge/receipts.json") catch io.Error { reason: :denied, .. } {
+  is_found = is_shared(
+    name => io.stat(try place.inside(name))
+  ) catch io.Error { reason: :denied, .. } {
     return :closed
   }
 
-  if has_receipts { :shared } else { :nothing }
+  if is_found { :shared } else { :nothing }
 }
