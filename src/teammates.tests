@@ -1,7 +1,7 @@
 // Runs main for several people who share `top`, and can't read each other's private files.
 import file_details
 import io
-import server/scenarios { main_host, read_file, write_file }
+import server/scenarios { main_host, read_file, run_command, write_file }
 import ./machine { lodge, make_folder, stage, tree }
 import ./main
 
@@ -151,5 +151,26 @@ test "my copy is still waiting after a teammate installs the same version" with 
     _ = Person.ann.run("install top -b k v2")
     expect Person.bob.run("install top -b k v2").has("k: up to date")
     expect Person.ann.run("accept top key") == ["accepted key, and yours is key.old"]
+  })
+}
+
+// Linux's number for a container's overlay. There each file is synced by itself, however few.
+const overlay = 0x794c7630
+
+// Keeps lodge from whatever is at `path`, as if it were a teammate's.
+fn deny(path: Str) {
+  main_host().edit_disk(disk => {
+    disk.file_system = overlay
+    disk.denied = [path]
+  })
+}
+
+test "a teammate's private file in .lodge doesn't stop my changes" with scenarios {
+  with_key("key", () => {
+    write_file("top/.lodge/notes", "mine")
+    deny("top/.lodge/notes")
+    expect lodge("install top -b k v1") == ["added key", "k: installed"]
+    expect lodge("remove top k") == ["removed key", "k: removed"]
+    expect read_file("top/.lodge/notes") == "mine"
   })
 }
