@@ -1,7 +1,7 @@
 // Runs main for several people who share `top`, and can't read each other's private files.
 import file_details
 import io
-import server/scenarios { main_host, read_file, run_command, write_file }
+import server/scenarios { CommandResult, main_host, read_file, run_command, write_file }
 import ./machine { lodge, make_folder, stage, tree }
 import ./main
 
@@ -172,5 +172,73 @@ test "a teammate's private file in .lodge doesn't stop my changes" with scenario
     expect lodge("install top -b k v1") == ["added key", "k: installed"]
     expect lodge("remove top k") == ["removed key", "k: removed"]
     expect read_file("top/.lodge/notes") == "mine"
+  })
+}
+
+// The files in .lodge that aren't lodge's.
+fn extras() -> List<Text> {
+  main_host().edit_disk(disk => {
+    disk.files.filter((path, text) => path.contains(".lodge/") and text == "mine".bytes).keys()
+  })
+}
+
+// Runs `command` where a new version is waiting, after `add_extras`. Returns all that it did.
+fn outcome_of(command: Str, add_extras: fn()) -> (CommandResult, List<Text>) {
+  var outcome: (CommandResult, List<Text>)? = none
+  with_key("key", () => {
+    stage("top", ["key=mine", "tool=1"])
+    stage("tool", ["tool=1"])
+    _ = lodge("install top -b k v1")
+    add_extras()
+    before = extras()
+    printed = run_command(command)
+    expect extras() == before
+    main_host().edit_disk(disk => {
+      disk.denied = []
+      disk.ignores_modes = true
+    })
+
+    outcome = (printed, tree())
+  })
+
+  outcome else panic("the scene has run")
+}
+
+const quiet_commands: List<Text> = [
+  "list top",
+  "show top k",
+  "leftovers top",
+  "recover top",
+  "install top -b k v1",
+]
+
+const changing_commands: List<Text> = [
+  "install top -b k v2",
+  "install top -b k v2 --dry-run",
+  "adopt top -b t tool",
+  "accept top key",
+  "remove top k",
+]
+
+test "no command takes any notice of what it doesn't need in .lodge" with scenarios {
+  command = each(quiet_commands + changing_commands)
+  (path, hidden) = each(
+    ("notes", "notes"),
+    ("rescued/1", "rescued/1"),
+    ("rescued/1", "rescued"),
+    ("attic/old/notes", "attic/old"),
+  )
+
+  expect outcome_of(command, () => {}) == outcome_of(command, () => {
+    write_file("top/.lodge/{path}", "mine")
+    deny("top/.lodge/{hidden}")
+  })
+}
+
+test "only a change needs the name of the work folder, even if that's closed" with scenarios {
+  command = each(quiet_commands + changing_commands)
+  expect outcome_of(command, () => make_folder("top/.lodge/work")) == outcome_of(command, () => {
+    make_folder("top/.lodge/work")
+    main_host().run_function(() => file_details.chmod("top/.lodge/work", 0))
   })
 }
