@@ -49,6 +49,7 @@
 - `--take-from` only passes files. It doesn't turn the donor's file into a folder, and the donor doesn't get a file back when its new owner is removed.
 - .lodge goes with the last bundle only if lodge made it, and nothing of anyone's is in it. The empty file .lodge/made-by-lodge says that lodge did, and is beside it, as .lodge.made-by-lodge, while the folder is being made or removed. A .lodge from a version of lodge that left no such mark stays.
 - A change is refused if someone has anything at .lodge/work or .lodge/receipts.new. While lodge's own work folder is there, so is the empty file .lodge/work.made-by-lodge, and the numbered files in that folder are lodge's. Anything else that's put there stays.
+- What a command doesn't need in .lodge never stops it, whoever may read it. A closed .lodge/work with no mark is taken for someone's. A recovery only needs .lodge/rescued/ to add a file to it.
 - Ctrl-C, SIGTERM and a hangup are ignored while files are being moved into place, or moved back because that failed.
 - An undo leaves a file that has been edited since the change. If an unedited one is open for writing, or this user can't read one to tell, it undoes the rest and keeps its journal. Every command then exits with 1, until a recovery finds that file closed and readable.
 - A recovery that has to look in someone else's private folder fails with 3 and keeps its journal, so that its owner can finish it.

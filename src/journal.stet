@@ -57,9 +57,7 @@ fn load<T: Json + Owned>(shared: io.Folder, path: Str) -> T? {
   }
 }
 
-pub fn is_unsettled(shared: io.Folder) -> Bool {
-  marks.has(shared, work_mark) or has_journal(shared)
-}
+pub fn is_unsettled(shared: io.Folder) -> Bool { looks_unsettled(path => disk.stat(shared, path)) }
 
 // The same, for a folder that isn't open. `stat` looks at a path below it. A work folder that's
 // closed and has no mark is someone's.
@@ -166,7 +164,10 @@ fn prepare(shared: io.Folder, plan: Plan, sources: Map<Text, io.Folder>) {
 
   text = "{json.pretty(json.encode(plan.ledger))}\n"
   shared.stage(names.receipts, text, at: new_receipts_file, durable: false)
-  shared.sync_tree(names.state)
+
+  // The rest of .lodge may be someone's, and closed to this user.
+  shared.sync_tree(work)
+  shared.sync_all([new_receipts_file, names.state])
   shared.save(journal_file, json.encode(Journal { steps: plan.steps }))
 }
 
@@ -203,6 +204,15 @@ fn sync_wave(shared: io.Folder, steps: [Step], wave: [Int]) {
 // Undoes a change that wasn't committed, and clears away what any change has left. It's safe to
 // interrupt and repeat. The caller holds the lock.
 pub fn settle(shared: io.Folder) {
+  if is_unsettled(shared) { settle_work(shared) }
+  if shared.exists(names.state) and load_ledger(shared) == Ledger {} {
+    shared.remove(names.receipts)
+  }
+
+  state_folder.tidy(shared)
+}
+
+fn settle_work(shared: io.Folder) {
   // The files that a change moved out aren't deleted until they've been searched for edits.
   claim before remove_work(_) {
     has_journal returned false or load<Journal> returned none or rescue_edits returned _
@@ -223,12 +233,6 @@ pub fn settle(shared: io.Folder) {
     if disk.look(shared, work) is :folder { remove_work(shared) }
     marks.erase(shared, work_mark)
   }
-
-  if shared.exists(names.state) and load_ledger(shared) == Ledger {} {
-    shared.remove(names.receipts)
-  }
-
-  state_folder.tidy(shared)
 }
 
 // If someone has put anything else there, even inside a slot, that stays, and so does the folder.
