@@ -2,6 +2,7 @@
 # Runs the built program, $PROGRAM, in folders whose group and default ACL change. The simulated
 # disk has no ACLs, and doesn't pass on a set-group-ID bit.
 import errno
+import itertools
 import os
 import struct
 import subprocess
@@ -71,3 +72,38 @@ set_up("team", STAFF, 0o2775, None)
 lodge("install team -b keys keys")
 assert rights("team/etc") == (STAFF, 0o2775, {}), rights("team/etc")
 assert rights("team/etc/key") == (STAFF, 0o640, {}), rights("team/etc/key")
+
+# From any setup to any other, all that's written is just like what's made by hand at the top.
+for version in "12":
+    for name in ["replaced", "edited", "accepted", "old/replaced"]:
+        write(f"v{version}/{name}", version)
+    write(f"v{version}/same", "same")
+    os.symlink(version, f"v{version}/link")
+write("v2/new/deep/file", "2")
+
+setups = list(itertools.product([os.getegid(), STAFF, STAFF + 1], [0o775, 0o2775], [None, 6001, 6002]))
+for number, (earlier, now) in enumerate(itertools.product(setups, setups)):
+    top = Path(f"top{number}")
+    top.mkdir()
+    os.umask(0o027 if number % 5 == 0 else 0o002)
+    set_up(top, *earlier)
+    lodge(f"install {top} -b a v1")
+    untouched = {name: rights(top / name) for name in ["same", "old", "edited", ".lodge"]}
+
+    set_up(top, *now)
+    assert lodge(f"install {top} -b a v1") == "a: up to date\n"
+    for name in ["edited", "accepted"]:
+        (top / name).write_text("mine")
+    lodge(f"install {top} -b a v2")
+    lodge(f"accept {top} accepted")
+
+    write(top / "my-folder/file", "mine")
+    os.symlink("mine", top / "my-link")
+    for mine, written in [
+        ("my-folder", ["new", "new/deep"]),
+        ("my-folder/file", ["replaced", "old/replaced", "new/deep/file", "edited.new", "accepted"]),
+        ("my-link", ["link"]),
+    ]:
+        for name in written:
+            assert rights(top / name) == rights(top / mine), (earlier, now, name)
+    assert untouched == {name: rights(top / name) for name in untouched}, (earlier, now)
