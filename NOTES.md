@@ -21,6 +21,7 @@
 15. All of the paths that I name are accepted, or none is.
 16. A file that lodge wrote and nobody edited is upgraded and removed by whoever can read it, whoever upgraded its bundle before.
 17. `leftovers` never lists a file that has a receipt in a shared folder above it, unless FOLDER is shared too.
+18. What's new is never open to a group or a user that only an earlier setup of the shared folder let in.
 
 ## Other rules
 - A new mode is an edit, so an upgrade never opens up a settings file that someone made private. A new owner or time isn't.
@@ -41,7 +42,8 @@
 - If an edit reaches a file in the instant that it's moved, the edited file is put back, or kept in .lodge/rescued/ if its path is taken. Either way there's a warning.
 - Files keep their staged permissions, without set-user-ID, set-group-ID or sticky bits. Owners, times, attributes and hard links aren't copied. Links keep their exact targets.
 - A staged folder is judged by its mode alone. Its ACL, its group, and its set-ID and sticky bits aren't copied.
-- What's new inherits its group and default ACL from the top of the shared folder, and not from the folder that it lands in.
+- What's new inherits its group and default ACL from the top of the shared folder, as it is at that time, and not from the folder that it lands in. If the top isn't set-group-ID, it gets the installer's own group, as a file made there by hand does.
+- Lodge never changes the group, mode or ACL of .lodge. A change that writes nothing for a bundle, such as a removal or an adoption, is never refused for them. A dry run only foresees that refusal from the groups that I'm in, and takes root to be in all.
 - A bundle doesn't land in a folder whose .lodge can't be looked in, since that may be shared. The install or adoption fails with 3 and changes nothing.
 - A folder whose first change is unfinished is only shared until that's recovered. So the next install there is refused, after its recovery, if a folder above is shared.
 - A link at .lodge doesn't make a folder shared. Empty receipts, which a killed removal can leave, don't let FOLDER be installed into again while a folder above it is shared.

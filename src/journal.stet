@@ -12,6 +12,7 @@ import json { Json }
 import sockets
 import system
 import ./disk
+import ./inheritance
 import ./marks
 import ./moves
 import ./names
@@ -156,10 +157,16 @@ fn prepare(shared: io.Folder, plan: Plan, sources: Map<Text, io.Folder>) {
       and io.Folder.exists(path: new_receipts_file) returned false
   }
 
+  // Nothing is written for a bundle until it would inherit from the top.
+  claim before staging.fill_slot(_, _, step, _, _) {
+    step.after is :nothing or inheritance.renew(path: work) returned _
+  }
+
   check_names_are_free(shared)
   state_folder.make_if_missing(shared)
   marks.save(shared, work_mark)
   shared.make_folders(work)
+  if plan.writes_anything() { inheritance.renew(shared, work) }
   for index, step in plan.steps { staging.fill_slot(shared, slot(index), step, plan, sources) }
 
   text = "{json.pretty(json.encode(plan.ledger))}\n"
@@ -171,7 +178,13 @@ fn prepare(shared: io.Folder, plan: Plan, sources: Map<Text, io.Folder>) {
   shared.save(journal_file, json.encode(Journal { steps: plan.steps }))
 }
 
-pub fn check_names_are_free(shared: io.Folder) {
+// For a dry run. Fails if `carry_out` would refuse the plan.
+pub fn check_can_carry_out(shared: io.Folder, plan: Plan) {
+  check_names_are_free(shared)
+  if plan.writes_anything() { inheritance.check_can_renew(shared) }
+}
+
+fn check_names_are_free(shared: io.Folder) {
   for path in [work, new_receipts_file] {
     if shared.exists(path) { fail InTheWay { path } }
   }

@@ -8,6 +8,7 @@ import ./acceptances
 import ./adoptions
 import ./changes
 import ./disk
+import ./inheritance
 import ./journal
 import ./leftovers
 import ./marks
@@ -64,9 +65,11 @@ claim before io.Folder.make_folders(_, path, _, _) {
 }
 
 claim before staging.make_link(_, path, _) { path.starts_with(".lodge/") }
+claim before inheritance.renew(_, path) { path == ".lodge/work" }
 
 // There's no other way to change a file.
-claim never uses file_details.set_metadata except [staging.copy_file]
+claim never uses file_details.set_metadata except [staging.copy_file, inheritance.renew]
+claim never uses inheritance.set_acl except [inheritance.renew]
 
 claim never uses files except [
   files.read,
@@ -89,6 +92,7 @@ claim never uses files except [
   io.File.close,
   file_details.set_metadata,
   staging.make_link,
+  inheritance.set_acl,
 ]
 
 const refused: u8 = 1
@@ -243,6 +247,7 @@ fn main() -> u8 {
       moves.Unchecked(unchecked) => (refused, "{unchecked}")
       views.Unsettled(unsettled) => (refused, "{unsettled}")
       journal.InTheWay(in_the_way) => (refused, "{in_the_way}")
+      inheritance.Stale(stale) => (refused, "{stale}")
       staging.BadCopy(bad_copy) => (failed, "{bad_copy}")
       journal.Damaged(damaged) => (failed, "{damaged}")
       io.Error(error) => (failed, error.unquoted())

@@ -38,6 +38,8 @@ pub data Plan {
 
 pub fn Plan.is_idle(self, before: Ledger) -> Bool { @steps.is_empty() and @ledger == before }
 
+pub fn Plan.writes_anything(self) -> Bool { @steps.any(step => step.after is not :nothing) }
+
 // The bundles that have a step at one of their paths, or whose receipts change.
 pub fn Plan.changed_bundles(self, before: Ledger) -> Set<Text> {
   moved = Set.of(@steps.map(step => step.path))

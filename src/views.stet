@@ -43,7 +43,7 @@ pub fn preview(folder: Path, request: Request) -> Text {
   with_ledger(folder, (shared, ledger) => {
     overlaps.check(folder, shared, ledger, request)
     plan = plans.plan(ledger, request, disk.survey(shared, ledger, request))
-    if not plan.is_idle(ledger) { journal.check_names_are_free(shared) }
+    if not plan.is_idle(ledger) { journal.check_can_carry_out(shared, plan) }
     "{reports.describe_change(ledger, request, plan)}{dry_run_notice}"
   })
 }
@@ -52,7 +52,7 @@ pub fn preview_adoption(folder: Path, request: Request) -> Text {
   with_ledger(folder, (shared, ledger) => {
     overlaps.check(folder, shared, ledger, request)
     adoption = adoptions.plan(ledger, request, disk.survey(shared, ledger, request))
-    if not adoption.plan.is_idle(ledger) { journal.check_names_are_free(shared) }
+    if not adoption.plan.is_idle(ledger) { journal.check_can_carry_out(shared, adoption.plan) }
     "{reports.describe_adoption(ledger, request, adoption)}{dry_run_notice}"
   })
 }
@@ -61,7 +61,7 @@ pub fn preview_acceptance(folder: Path, spellings: [Text]) -> Text {
   with_ledger(folder, (shared, ledger) => {
     paths = acceptances.find_paths(ledger, spellings)
     plan = acceptances.plan(ledger, paths, disk.survey_copies(shared, ledger, paths))
-    journal.check_names_are_free(shared)
+    journal.check_can_carry_out(shared, plan)
     "{reports.describe_acceptance(plan)}{dry_run_notice}"
   })
 }

@@ -81,7 +81,8 @@ for version in "12":
     os.symlink(version, f"v{version}/link")
 write("v2/new/deep/file", "2")
 
-setups = list(itertools.product([os.getegid(), STAFF, STAFF + 1], [0o775, 0o2775], [None, 6001, 6002]))
+groups = [os.getegid(), STAFF, STAFF + 1]
+setups = list(itertools.product(groups, [0o775, 0o2775], [None, 6001, 6002]))
 for number, (earlier, now) in enumerate(itertools.product(setups, setups)):
     top = Path(f"top{number}")
     top.mkdir()
@@ -107,3 +108,22 @@ for number, (earlier, now) in enumerate(itertools.product(setups, setups)):
         for name in written:
             assert rights(top / name) == rights(top / mine), (earlier, now, name)
     assert untouched == {name: rights(top / name) for name in untouched}, (earlier, now)
+
+# With none of root's rights, lodge is outside the group. It's refused until .lodge has that too.
+os.umask(0o002)
+outsider = ["setpriv", "--bounding-set=-all", "--inh-caps=-all", os.environ["PROGRAM"]]
+install = [*outsider, "install", "team", "-b", "a", "v1"]
+before = sorted(Path("team").rglob("*"))
+refusal = subprocess.run(install, capture_output=True, text=True)
+assert refusal.returncode == 1 and "as a member of that group" in refusal.stderr, refusal
+assert sorted(Path("team").rglob("*")) == before
+
+# Nor does it need a teammate's private file there.
+set_up("team/.lodge", STAFF, 0o2775, None)
+write("team/.lodge/notes", "private")
+os.chown("team/.lodge/notes", 6001, STAFF)
+set_up("team", STAFF, 0o2775, 6002)
+os.chown("team/.lodge/receipts.json", -1, STAFF)
+subprocess.run(install, stdout=subprocess.DEVNULL, check=True)
+group, mode, acls = rights("team/old")
+assert (group, mode, acls[DEFAULT_ACL]) == (STAFF, 0o2775, acl_for(6002))
