@@ -1,7 +1,8 @@
 # Notes
 
 ## Open questions
-1. **Where does my file go if PATH.old is taken?** The ticket doesn't say, and doesn't list it as a refusal. Overwriting would break rule 2, so it goes to PATH.old.2 and so on, and the line says which. A name that a bundle ships counts as taken even if it's missing.
+1. **Should `leftovers` be refused above a shared folder?** The ticket refuses one that would overlap an unfinished change "from above or below", but "just as for any other shared folder", and says that it still works with none above it. So it works there, and counts the inner folder's files.
+2. **Should a removal be refused if it can't read one of the bundle's files?** Rule 16 only speaks of upgrades. So a removal still keeps that file, says so and forgets it, and its owner has to delete it by hand.
 
 ## Rules that must always hold
 1. No file belongs to two bundles at once.

@@ -49,15 +49,17 @@ A bundle is a name, and a staged folder of files, folders and symbolic links tha
   - `upgraded`, if the command added, replaced or removed any of its files, `.new` copies or folders, or changed its receipt. That includes a file that passes to it or from it, an edited file that it stops shipping, and a missing file that's put back. A missing folder counts for each bundle in the command that ships it.
   - `up to date` otherwise, even if its files are listed as kept, or an unchanged `.new` copy is still waiting.
 - **To pass a file to another bundle,** upgrade both in one command, with the file dropped from its old owner. Or install the new owner with `--take-from OLD`.
-- **A file that you may not read** is kept as an edited one is, but the report says `lodge can't read it`, and `show` says `can't be read`. Ask its owner to run the command. A removal forgets the files that it keeps, so try `--dry-run` first.
+- **A file that you may not read** is kept as an edited one is, but the report says `lodge can't read it`, and `show` says `can't be read`. Ask its owner to run the command. If nobody has edited it, it's still `as installed` to them, however often you've upgraded its bundle, and even if your version drops it. But a removal forgets the files that it keeps, so try `--dry-run` first.
 - **Exit codes:** 0 done, 1 refused, 2 a wrong command line, 3 a file couldn't be read or written, 4 done but the report couldn't be printed.
 - **The receipts** are in `FOLDER/.lodge/receipts.json`, which goes away with the last bundle. So does `.lodge`, if lodge made it and nothing else is in it. If several people install, give them a group, a set-group-ID folder and a umask of 002.
+- **What's new gets its group, ACL and set-group-ID bit from the top of the shared folder,** as that is now, just like something that you make there by hand. What's already installed is left alone.
+  - If you change the top's setup, give `.lodge` the same, so that the team can write there. Until then, lodge can only pass on a new group for its members and for root. For anyone else it changes nothing, and exits with 1.
 - **A private folder stays private.** A new folder never lets the group or others read or search it unless the staged one did. If the staged folder lets the group both read and search, the group gets all that the umask or a default ACL gives. Otherwise it gets only what the staged folder gives too, and the same goes for others. So with a umask of 002, 700 stays 700, 711 stays 711 and 750 becomes 770.
   - If several bundles in a command ship the folder, it gets only what all of them allow. The mode of STAGED itself plays no part.
   - A folder that's already there keeps its mode, whoever made it, and a folder's mode never makes a bundle `upgraded`.
   - **A secret file still needs a private mode of its own.** Its folder may be there already, and every file passes through `.lodge`.
   - A teammate who can't list a bundle's folder can't upgrade, remove or show that bundle, and gets exit code 3.
-- **Shared folders can't overlap.** A folder is shared while it has `.lodge/receipts.json`. An install, an adoption or a dry run of either is refused, and names the other shared folder, in two cases:
+- **Shared folders can't overlap.** A folder is shared while it has `.lodge/receipts.json`, or a change that has yet to be recovered. `recover` is always allowed. An install, an adoption or a dry run of either is refused, and names the other shared folder, in two cases:
   - FOLDER isn't shared yet, and a folder above its real place is. Lodge only looks there, and a folder that it can't look in doesn't count.
   - A bundle ships a folder that's shared, either as staged or where it would land.
 
@@ -106,7 +108,7 @@ Then install and remove as usual. An adoption only writes receipts, and your fol
 - **If you've already installed over your copy,** adopt the version that's installed. Only the files that `show` calls `not put there by lodge` are judged. A bundle whose receipts don't change is `up to date`.
 - **An adoption is refused** if a bundle isn't installed and none of its files would be adopted, if another version of it is installed, or if it's unfit to install. There's no `--take-from`.
 
-`leftovers` only reads, follows no link, skips `.lodge` at the top, and works with nothing installed. A bundle's edited files and `.new` copies aren't listed.
+`leftovers` only reads, follows no link, skips `.lodge` at the top, and works with nothing installed. A bundle's edited files and `.new` copies aren't listed. It's refused if FOLDER isn't shared and a folder above its real place is, so give it the top.
 
 | `leftovers` says | For |
 |-|-|
@@ -122,6 +124,7 @@ Then install and remove as usual. An adoption only writes receipts, and your fol
 - **Folders are known by path.** If someone moves an earlier folder to where lodge had created one, it goes with the bundle once it's empty.
 - **A write through another user's already open file can be lost.** Linux only tells root and a file's owner that the file is open for writing, so a run by anyone else misses a writer that has opened an unedited file and not written yet.
 - **What's new takes its group and ACL from the top of the shared folder,** and not from the folder that it lands in. So an upgrade that replaces a file drops a group that someone gave it.
+- **An earlier version of lodge can't open the receipts** after an upgrade that couldn't read one of the bundle's files, and exits with 3. That lasts until an install that can read the file has dealt with it.
 - **`accept` writes the new version afresh from its copy,** as an upgrade does, so it needs room for that. If one that moves your file is interrupted, an earlier version of lodge can't recover it, and exits with 3.
 - **A removal on a full disk fails and changes nothing,** since it needs room for its journal. It exits with 3.
 
@@ -130,19 +133,19 @@ Then install and remove as usual. An adoption only writes receipts, and your fol
 Every change is planned first, as a list of steps, from the receipts, the bundles and a survey of the disk. The proofs take the survey and the receipts as true. They only know FOLDER's own receipts, so another shared folder's file counts as no bundle's.
 
 These hold for every plan of an install or a removal:
-- **One owner.** Each file that an incoming bundle ships is recorded as that bundle's alone, with that version, and every file that a step writes has a receipt. The bundle has no other receipts, apart from those of its `.new` copies.
-- **Your files.** No step replaces or removes a file, unless it has just the contents and mode on its receipt. Your file is still yours by the new receipts, so the next change spares it too. A file that lodge couldn't read is spared as well, but it counts as the bundle's if it turns out to equal the new version, and lodge once wrote it or an adoption once read it.
+- **One owner.** Each file that an incoming bundle ships is recorded as that bundle's alone, with that version, and every file that a step writes has a receipt. The bundle has no other receipts, apart from those of its `.new` copies, and of files that it has dropped and that the plan couldn't read.
+- **Your files.** No step replaces or removes a file, unless it has just the contents and mode of a version on its receipt. Your file is still yours by the new receipts, so the next change spares it too. A file that lodge couldn't read is spared as well, but it counts as the bundle's if it turns out to be a version that counted before. So does one that equals the new version, if lodge once wrote it or an adoption once read it.
 - **New versions.** After the last step, a file that was missing or unedited is the new version. For any other, the new version is at its path or in the same folder, unless that version is the one shipped last time and no untouched copy of it is waiting.
 - **Folders.** No step removes a folder that isn't recorded as created, or that a bundle still ships. No folder that the survey found is newly recorded as created. The record is of paths, so this doesn't protect an earlier folder that someone moves to a created one's path.
 - **Private folders.** The mode that's planned for a new folder lets neither the group nor others read or search it, unless every bundle in the command that ships it does. Reading the staged modes, and that the folder gets all that it should, are only tested.
 - **Other bundles** keep their files and their receipts. So does one that's named by `--take-from`, for all that isn't taken from it.
 - **Removal.** A removed bundle leaves no receipt. Each file and folder that a bundle gives up is gone after the last step, or has passed to an incoming bundle, or is listed as kept. A file is only kept if it's someone's, and a folder only for a reason that's true.
-- **Unreadable files.** A file should never be called edited merely because you may not read it. That's proved of your own plan and your own `show`, and a plan calls no other file unreadable. But after you upgrade such a file's bundle, its owner is wrongly told that it's edited (bug 1 in REVIEWS.md). Noticing that a file is unreadable, and the report's words, are only tested.
+- **Unreadable files.** A file should never be called edited merely because you may not read it. That's proved of your own plan and your own `show`, and a plan calls no other file unreadable. Whatever such a file holds, if it was a bundle's before a plan, it's a bundle's after it, unless that bundle is removed. Noticing that a file is unreadable, that an adoption keeps its earlier versions, and the report's words, are only tested.
 - **Which bundles changed.** A bundle counts as unchanged exactly when its receipts stay the same, and after the last step each of its files, `.new` copies and folders is as it was found. Turning that into its closing line is only tested.
 
 These hold for every adoption:
 - **Only receipts.** It has no steps, and no folder is newly recorded as created.
-- **Your files.** Your file becomes a bundle's exactly when the plan calls it `adopted`. Every new receipt has just the contents and mode that the bundle ships, so by the rules above a file that differs is spared. A path that the plan calls unreadable or `missing` is recorded as yours, whatever turns up there. That doesn't cover a file that had gone missing from an installed bundle, which keeps its receipt.
+- **Your files.** Your file becomes a bundle's exactly when the plan calls it `adopted`. Every new receipt has just the contents and mode that the bundle ships, and no earlier version that wasn't on record, so by the rules above a file that differs is spared. A path that the plan calls unreadable or `missing` is recorded as yours, whatever else turns up there. That doesn't cover a file that had gone missing from an installed bundle, which keeps its receipt.
 - **One owner.** Each shipped file is recorded as that bundle's alone. No receipt is lost or changes its bundle or version, and one only changes if it's an adopted bundle's and `show` calls its file `not put there by lodge`.
 
 And these hold for every plan of `accept`:
@@ -151,13 +154,14 @@ And these hold for every plan of `accept`:
 - **Your files.** What a step moves out is either a bundle's unedited file, or is to be saved in the same folder, at a name that's empty and no bundle's. That two files get different names, and that yours gets there, are only tested.
 - **Nothing else** has a step or a changed receipt.
 
-The lines of `leftovers` add up to the number of files that it found that are no bundle's. Finding the files, which line counts each, and printing the total are only tested. Give it the top of the shared folder, since in a folder below that it lists installed files too (bug 2 in REVIEWS.md).
+The lines of `leftovers` add up to the number of files that it found that are no bundle's. Finding the files, which line counts each, and printing the total are only tested. It counts nothing until it has passed the check for a shared folder above. That the check finds one is only tested.
 
 These hold as a plan is carried out:
 - No step is taken before the journal is saved. The steps are taken once each and in order, and the change is only committed when all of them have succeeded.
 - Outside `.lodge`, a path is only moved into `.lodge`, swapped with something there, or filled by a rename that refuses to overwrite.
 - Nothing is written or deleted but `.lodge`, what's in it, and the mark `.lodge.made-by-lodge`. `.lodge` itself is only removed if it's empty and that mark was found.
 - A step's new folder is made with the mode that was planned for it.
+- Nothing is written for a bundle until `.lodge/work` has been set up from the top, and no other folder's setup is changed. That what's new then gets the right group and ACL is only tested.
 - `list`, `show`, `leftovers` and a dry run never open the shared folder to edit.
 - No install or adoption is planned, even in a dry run, until it has passed the check for other shared folders. That the check finds them is only tested. A removal and `accept` don't look for them.
 
@@ -177,11 +181,13 @@ Each step checks that its path holds what the plan expects, and checks again aft
 - That `accept` is all or nothing and moves your very file, with a simulated kill, power cut or disk failure, and that neither your file nor a later edit is lost at any moment of it or its undo.
 - That a change is all or nothing, with a simulated kill, power cut or disk failure at its file operations, with a power cut during the recovery from a kill, and with a recovery that finds files open or unreadable.
 - That an edit survives at any moment of a change or an undo, on disks that can and can't swap two names, and after a crash.
-- That overlapping installs are refused and others accepted, for every pair and for random histories of installs and removals in folders that are nested, side by side or reached by links.
+- That overlapping installs are refused and others accepted, for every pair and for random histories of installs and removals in folders that are nested, side by side or reached by links. `leftovers` is tried in each of those folders, and an install after a kill at each write of a change above or below it.
 - Each bit of a new folder's mode, for every staged mode of the group and others, and for random umasks and pairs of bundles. An inherited set-group-ID bit is tested on a real disk.
-- That what someone keeps in `.lodge` is left alone.
+- That what's new is just like what's made by hand at the top, on a real disk, from each of 18 setups of group, set-group-ID bit and default ACL to each other. That test needs root, and is skipped without it.
+- That what someone keeps in `.lodge` is left alone, and stops no command that doesn't need it.
+- That a private file that nobody edited is upgraded and removed, after random upgrades by three people who can't read each other's files.
 - That someone's file that keeps changing doesn't hold up a command, and that a dry run gives the real run's report or refusal.
 - That runs at the same time take turns, and that a signal doesn't stop a change halfway, even one that fails and is being undone.
 - The built program, on a real disk, with 10,000 files. By hand, 100,000 small files took about 8 s to install and 20 s to upgrade, in 170 MB, and 4 s to adopt. Accepting that many at once took 36 s and 200 MB. `leftovers` counted a million files in 2 s and 100 MB.
 
-Use by several Unix users is only tested by way of files and folders that can't be read, on a simulated disk.
+Use by several Unix users is only tested by way of files and folders that can't be read, on a simulated disk, and of one run on a real disk without root's rights.
