@@ -188,6 +188,6 @@ Each step checks that its path holds what the plan expects, and checks again aft
 - That a private file that nobody edited is upgraded and removed, after random upgrades by three people who can't read each other's files.
 - That someone's file that keeps changing doesn't hold up a command, and that a dry run gives the real run's report or refusal.
 - That runs at the same time take turns, and that a signal doesn't stop a change halfway, even one that fails and is being undone.
-- The built program, on a real disk, with 10,000 files. By hand, 100,000 small files took about 8 s to install and 20 s to upgrade, in 170 MB, and 4 s to adopt. Accepting that many at once took 36 s and 200 MB. `leftovers` counted a million files in 2 s and 100 MB.
+- The built program, on a real disk, with 10,000 files. By hand, 100,000 small files took about 8 s to install and 20 s to upgrade, in 190 MB, and 4 s to adopt. Accepting that many at once took 36 s and 200 MB. `leftovers` counted a million files in 2 s and 100 MB.
 
 Use by several Unix users is only tested by way of files and folders that can't be read, on a simulated disk, and of one run on a real disk without root's rights.
